@@ -68,8 +68,8 @@ pub const songs: List<Song> = [
   Song {
     title: "The Go-Between",
     tip: "Fragments can’t swap within a ring, unless the other player holds one for a while.",
-    puzzle: written("5.5..4.3..2.3.4..3.1..2.", ringing, 3, [
-      :trade(0, 5), :trade(2, 5), :trade(0, 5), :reverse(7),
+    puzzle: written("5.5..43..2.13.4..31.2...", ringing, 3, [
+      :trade(0, 5), :trade(2, 5), :trade(0, 5), :reverse(3),
     ]),
   },
   Song {
@@ -83,7 +83,7 @@ pub const songs: List<Song> = [
     title: "The King’s Xylophone",
     tip: "Everything at once. After this one, the page composes its own.",
     puzzle: written("3.35..4.32..1.12..3.45..4.23..", falling, 3, [
-      :trade(0, 7), :reverse(0), :trade(4, 6), :reverse(2), :trade(3, 9), :turn(:outer, 4),
+      :trade(0, 7), :reverse(1), :trade(4, 6), :reverse(2), :trade(3, 9), :turn(:outer, 4),
     ]),
   },
 ]

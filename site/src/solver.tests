@@ -1,0 +1,72 @@
+import ./puzzle
+import ./songbook
+
+fn route_of(rings: Rings, tune: [Bar?]) -> List<Move> {
+  shortest_route(rings, tune) else panic("there's no route")
+}
+
+fn every_move(rings: Rings) -> List<Move> {
+  var moves = List<Move>()
+  for steps in 1..rings.beats() { moves.extend([:turn(:outer, steps), :turn(:inner, steps)]) }
+  for a in 0..rings.fragments.size {
+    moves.push(:reverse(a))
+    for b in 0..a {
+      if rings.allows(:trade(a, b)) { moves.push(:trade(a, b)) }
+    }
+  }
+
+  moves
+}
+
+// The slow model tries every move, and then every move after that.
+fn can_finish_within(count: Int, rings: Rings, tune: [Bar?]) -> Bool {
+  if music.produces(rings.strokes(), tune) { return true }
+  count > 0
+    and every_move(rings).any(move => can_finish_within(count - 1, rings.after([move]), tune))
+}
+
+test "every song can be solved, in the number of moves that it was written for" {
+  var pars = List<Int>()
+  for song in songbook.songs {
+    route = route_of(song.puzzle.start, song.puzzle.tune)
+    expect music.produces(song.puzzle.start.after(route).strokes(), song.puzzle.tune)
+    pars.push(route.size)
+  }
+
+  expect pars == [1, 1, 1, 2, 2, 2, 3, 3, 4, 4, 5, 6]
+}
+
+test "the route works, and no shorter one does" (a: u8, b: u8, c: u8, d: u8, is_repetitive: Bool) {
+  set_time_limit(120s)
+  tune = music.read_tune(if is_repetitive { "1..1..2..1.." } else { "1.23..45.2.1" })
+  answer = puzzle.hide(tune, [9, 10], 2)
+  moves = every_move(answer)
+  rings = answer.after([a, b, c, d].map(pick => moves[pick % moves.size]))
+  route = route_of(rings, tune)
+  expect music.produces(rings.after(route).strokes(), tune)
+  expect route.is_empty() or not can_finish_within(route.size - 1, rings, tune)
+}
+
+test "from any muddle, each hint leaves one move fewer to make" (song: u8, picks: List<u8>) {
+  set_time_limit(120s)
+  chosen = songbook.songs[song % songbook.songs.size].puzzle
+  moves = every_move(chosen.start)
+  var rings = chosen.start.after(picks.map(pick => moves[pick % moves.size]))
+  for left in reverse 1..=route_of(rings, chosen.tune).size {
+    route = route_of(rings, chosen.tune)
+    expect route.size == left
+    rings.apply(route[0])
+  }
+
+  expect music.produces(rings.strokes(), chosen.tune)
+}
+
+test "a swap within one ring takes three trades, and one within each takes four" {
+  expect trades_needed([1, 0, 2, 3]) == 3
+  expect trades_needed([1, 0, 3, 2]) == 4
+}
+
+test "there's no route to a tune whose notes the rings don't have" {
+  rings = puzzle.hide(music.read_tune("1..2"), [9], 1)
+  expect shortest_route(rings, music.read_tune("1..3")) is none
+}
