@@ -48,6 +48,10 @@ pub fn Rings.player_at(self, seat: Size) -> Player {
   if seat < @per_ring() { :outer } else { :inner }
 }
 
+pub fn Rings.seat_name(self, seat: Size) -> Text {
+  "{@player_at(seat).title} fragment {seat % @per_ring() + 1}"
+}
+
 pub fn Rings.turn_of(self, player: Player) -> Int {
   match player {
     :outer => @outer_turn

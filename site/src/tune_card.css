@@ -1,0 +1,2 @@
+.roll { display: block; width: 100% }
+.pulse { fill: var(--faint); opacity: 0.6 }

@@ -1,0 +1,47 @@
+// The tune to find, written out from left to right.
+import ./game
+import ./music { Bar }
+
+const roll_width = 400.0
+
+pub view TuneCard() {
+  <section class="panel tune" aria-label="The tune to find">
+    <header>
+      <h3>"The tune to find"</h3>
+    </header>
+    <Roll/>
+    <p class="tally">
+      "{game.likeness.found_count()} of {game.likeness.note_count()} notes in place"
+    </p>
+  </section>
+}
+
+view Roll() {
+  spoken = game.tune.map(note => note.map(bar => "{bar}") else "rest").join(", ")
+
+  <svg class="roll" viewBox="0 0 {roll_width} 96" role="img" aria-label="Bars {spoken}">
+    for bar in 1..music.marked_bar {
+      <line class="stave" x1="0" x2={roll_width} y1={height_of(bar)} y2={height_of(bar)}/>
+    }
+    for pulse, note in game.tune key pulse {
+      x = 12.0 + (roll_width - 24.0) * F64(pulse) / F64(game.tune.size - 1)
+      <circle class="pulse" cx={x} cy="92" r="1.5"/>
+      bar = note else continue
+      <g
+        class={
+          if game.likeness.is_in_place(game.likeness.pulse_of(pulse)) {
+            "heard in-place"
+          } else {
+            "missing"
+          }
+        }
+        transform="translate({x.to_fixed(1)} {height_of(bar)})"
+      >
+        <circle r="9.5"/>
+        <text>"{bar}"</text>
+      </g>
+    }
+  </svg>
+}
+
+fn height_of(bar: Bar) -> F64 { 87.0 - 15.0 * F64(bar) }
