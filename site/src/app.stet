@@ -1,3 +1,4 @@
+import ./controls { MoveBar, Prompt, RingControls }
 import ./game
 import ./tune_card { TuneCard }
 import ./wheel { Wheel }
@@ -16,7 +17,10 @@ view Page() {
       <TuneCard/>
       <section class="stage" aria-label="The rings">
         <Wheel/>
+        <RingControls/>
+        <Prompt/>
       </section>
+      <MoveBar/>
     </main>
   </div>
 }

@@ -1,10 +1,65 @@
 // The puzzle that's open, and what has been done to it.
+import extra/undo
+import ./attempt { Attempt }
 import ./likeness { Likeness }
+import ./music
+import ./rings { Move }
+import ./solver
 import ./songbook
 
 pub var song = songbook.songs[0]
-pub var rings = songbook.songs[0].puzzle.start
+var attempt = Attempt(songbook.songs[0].puzzle.start)
+var history = undo.History<Attempt>.new()
+
+// The seat of the fragment that has been picked up, to be reversed or traded.
+pub var picked: Size? = none
 
 pub live tune = @song.puzzle.tune
+
+pub live par =
+  (solver.shortest_route(@song.puzzle.start, @tune) else panic("every puzzle has an answer")).size
+
+pub live rings = @attempt.rings
 pub live strokes = @rings.strokes()
 pub live likeness = Likeness(@strokes, @tune)
+pub live is_solved = music.produces(@strokes, @tune)
+pub live move_count = @attempt.moves.size
+pub live can_undo = @history.can_undo()
+pub live can_redo = @history.can_redo()
+
+pub fn play(move: Move) {
+  @history.change(edit @attempt, it => it.play(move))
+  @picked = none
+}
+
+// Picks a fragment up. If one is up already, it's reversed by a second press, or traded by a press
+// on the other ring.
+pub fn press(seat: Size) {
+  match @picked {
+    some(held) if held == seat => play(:reverse(seat))
+    some(held) if @rings.allows(:trade(held, seat)) => play(:trade(held, seat))
+    else => @picked = seat
+  }
+}
+
+pub fn put_down() { @picked = none }
+
+pub fn reverse_picked() {
+  if @picked is some(seat) { play(:reverse(seat)) }
+}
+
+pub fn undo_move() {
+  @history.undo(edit @attempt)
+  @picked = none
+}
+
+pub fn redo_move() {
+  @history.redo(edit @attempt)
+  @picked = none
+}
+
+pub fn start_over() {
+  start = @song.puzzle.start
+  @history.change(edit @attempt, it => it = Attempt(start))
+  @picked = none
+}

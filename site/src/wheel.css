@@ -11,3 +11,11 @@
 .note text { fill: var(--night); font-size: 14px; font-weight: 500 }
 .note.low rect { fill: var(--gold) }
 .note.low text { font-size: 24px; font-weight: 700 }
+
+.fragment { cursor: pointer; outline: none }
+.fragment:hover .tray, .fragment[aria-pressed="true"] .tray { filter: brightness(1.35) }
+
+.outline { fill: none; stroke: transparent; stroke-width: 3; stroke-linejoin: round; transition: stroke 0.15s }
+.is-offered .outline { stroke: var(--player); stroke-width: 2; stroke-dasharray: 7 7 }
+.fragment[aria-pressed="true"] .outline { stroke: var(--cream) }
+.fragment:focus-visible .outline { stroke: white; stroke-width: 5 }

@@ -6,7 +6,13 @@ import ./third_voice { ThirdVoice }
 
 pub view Wheel() {
   <div class="wheel">
-    <svg id="wheel" viewBox="-360 -360 720 720" role="group" aria-label="The two rings">
+    <svg
+      id="wheel"
+      viewBox="-360 -360 720 720"
+      role="group"
+      aria-label="The two rings"
+      on.keydown.escape={game.put_down()}
+    >
       for player in Player.all {
         <circle
           class="track"
@@ -28,10 +34,25 @@ view Piece(seat: Size) {
   span = step * F64(fragment.bars.size) * pose.facing.abs()
   notes = fragment.notes().map(bar => "{bar}").join(" ")
 
-  <g class="fragment {player.name}" role="img" aria-label="{game.rings.seat_name(seat)}: {notes}">
+  <g
+    class="fragment {player.name}"
+    class.is-offered={game.picked is some(held) and game.rings.allows(:trade(held, seat))}
+    role="button"
+    tabindex="0"
+    aria-label={game.rings.seat_name(seat)}
+    aria-description="Bars {notes}"
+    aria-pressed={game.picked == seat}
+    on.click={game.press(seat)}
+    on.keydown.enter.prevent={game.press(seat)}
+    on.keydown.space.prevent={game.press(seat)}
+  >
     <path
       class="tray"
       d={geometry.sector(pose.angle, span, pose.radius, geometry.ring_width - 16.0)}
+    />
+    <path
+      class="outline"
+      d={geometry.sector(pose.angle, span + 2.0, pose.radius, geometry.ring_width - 8.0)}
     />
     <path class="cord" d={geometry.sector(pose.angle, span, pose.radius, 14.0)}/>
     for index, bar in fragment.bars key index {

@@ -1,0 +1,22 @@
+.ring-controls { display: flex; align-items: center; justify-content: center; gap: clamp(6px, 2vw, 18px) }
+.ring-controls button { min-height: 40px; border-radius: 99px }
+
+.turner { display: flex; align-items: center; border-radius: 99px; background: var(--player-deep); font-weight: 600 }
+.turner button { width: 42px; color: var(--player) }
+
+.prompt {
+  display: flex;
+  flex-wrap: wrap;
+  align-items: center;
+  justify-content: center;
+  gap: 6px 16px;
+  min-height: 44px;
+  color: var(--faint);
+  text-align: center;
+}
+
+.prompt.solved { color: var(--cream) }
+.prompt strong { color: var(--gold); font: italic 500 1.35rem var(--font-heading) }
+
+.move-bar { display: flex; align-items: center; align-self: start; gap: 2px }
+.move-bar p { margin-inline-end: auto; color: var(--faint); white-space: nowrap }
