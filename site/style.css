@@ -53,13 +53,14 @@ main > * { grid-column: 2 }
 .stage { grid-area: 1 / 1 / -1; display: grid; align-content: center; justify-items: center; gap: 10px }
 
 .intro { align-self: end }
+.move-bar { grid-row: 4 }
 .intro h2 { font-size: 2rem; font-weight: 500; line-height: 1.2 }
 .intro > p { color: var(--faint) }
 
 .panel { display: grid; gap: 8px; padding: 12px 16px; border: 1px solid var(--edge); border-radius: 16px; background: var(--panel) }
-.panel > header { display: flex; align-items: center; justify-content: space-between; gap: 10px }
+.panel > :is(header, footer) { display: flex; align-items: center; justify-content: space-between; gap: 10px }
 .panel h3 { font-size: 1.15rem; font-weight: 500 }
-.panel > p { color: var(--faint); font-size: 0.875rem }
+.panel > :is(p, footer) { color: var(--faint); font-size: 0.875rem }
 
 @media (max-width: 900px) {
   .page { padding: 8px 12px 24px }

@@ -1,10 +1,14 @@
 import ./controls { MoveBar, Prompt, RingControls }
 import ./game
+import ./players_card { PlayersCard }
+import ./speaker { Speaker, WebAudio }
 import ./tune_card { TuneCard }
 import ./wheel { Wheel }
 
+with Speaker = WebAudio {}
+
 view Page() {
-  <div class="page dark">
+  <div class="page dark" on.click={Speaker.wake()}>
     <header class="masthead">
       <h1>"The Third Melody"</h1>
       <p>"Two players, and a tune that neither is playing."</p>
@@ -21,6 +25,7 @@ view Page() {
         <Prompt/>
       </section>
       <MoveBar/>
+      <PlayersCard/>
     </main>
   </div>
 }

@@ -1,7 +1,8 @@
 import test_tabs { css, open_tab }
-import ./helpers { low_notes, moves_line, notes_of, prompt, solve_first_puzzle }
+import ./helpers { SilentSpeaker, low_notes, moves_line, notes_of, prompt, solve_first_puzzle }
+import ./speaker { Speaker }
 
-with test_tabs
+with test_tabs, Speaker = SilentSpeaker {}
 
 test "turning the inner ring back brings out the tune, in one move" {
   tab = open_tab("/")

@@ -1,4 +1,6 @@
 import test_tabs { BrowserTab, css }
+import ./score { Tone }
+import ./speaker { Speaker }
 
 // The bars of one fragment, in the order that they're played.
 pub fn notes_of(tab: BrowserTab, fragment: Str) -> Text {
@@ -14,4 +16,12 @@ pub fn moves_line(tab: BrowserTab) -> Text { tab.texts(css(".move-bar p")).join(
 
 pub fn solve_first_puzzle(tab: BrowserTab) {
   for _ in 0..4 { tab.click("Turn the inner ring counterclockwise") }
+}
+
+pub data SilentSpeaker {}
+
+pub SilentSpeaker is Speaker {
+  fn wake(self) {}
+
+  fn play(self, _tone: Tone, _at: Int) {}
 }

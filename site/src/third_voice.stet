@@ -1,12 +1,13 @@
 // The middle of the wheel, where the low notes of both rings are joined into one line.
 import ./game
 import ./geometry { Point, polar }
-import ./music { Bar, Player }
+import ./music { Bar }
+import ./playback
 
 pub view ThirdVoice() {
   likeness = game.likeness
 
-  <g class="third-voice" aria-hidden="true">
+  <g class="third-voice" class.is-slow={playback.is_slow} aria-hidden="true">
     for bar in 1..music.marked_bar { <circle class="stave" r={geometry.melody_radius(bar)}/> }
     <path class="line" d={line_through(likeness.heard)}/>
     for pulse, note in likeness.wanted key pulse {
@@ -23,6 +24,7 @@ pub view ThirdVoice() {
       <g
         class="heard {game.strokes[pulse].player.name}"
         class.in-place={likeness.is_in_place(pulse)}
+        class.is-struck={playback.is_struck(pulse)}
         transform="translate({place(pulse, bar, likeness.heard.size).text()})"
       >
         <circle r="11"/>

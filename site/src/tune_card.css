@@ -1,2 +1,3 @@
 .roll { display: block; width: 100% }
 .pulse { fill: var(--faint); opacity: 0.6 }
+.cursor { fill: var(--gold); opacity: 0.18 }

@@ -1,6 +1,8 @@
 // The tune to find, written out from left to right.
+import icons { Icon }
 import ./game
 import ./music { Bar }
+import ./playback
 
 const roll_width = 400.0
 
@@ -8,6 +10,15 @@ pub view TuneCard() {
   <section class="panel tune" aria-label="The tune to find">
     <header>
       <h3>"The tune to find"</h3>
+      <button class.primary={playback.mode == :waiting} on.click={playback.toggle_tune()}>
+        if playback.mode == :tune {
+          <Icon name={icons.square}/>
+          "Stop the tune"
+        } else {
+          <Icon name={icons.music}/>
+          "Hear the tune"
+        }
+      </button>
     </header>
     <Roll/>
     <p class="tally">
@@ -25,6 +36,9 @@ view Roll() {
     }
     for pulse, note in game.tune key pulse {
       x = 12.0 + (roll_width - 24.0) * F64(pulse) / F64(game.tune.size - 1)
+      if playback.mode == :tune and playback.sounding?.pulse == pulse {
+        <rect class="cursor" x={x - 12.0} y="0" width="24" height="96" rx="8"/>
+      }
       <circle class="pulse" cx={x} cy="92" r="1.5"/>
       bar = note else continue
       <g

@@ -19,3 +19,27 @@
 .is-offered .outline { stroke: var(--player); stroke-width: 2; stroke-dasharray: 7 7 }
 .fragment[aria-pressed="true"] .outline { stroke: var(--cream) }
 .fragment:focus-visible .outline { stroke: white; stroke-width: 5 }
+
+/* A struck bar lights up at once, and fades as it rings. */
+.note rect { transition: fill 0.45s ease-out }
+.note.is-struck rect { fill: white; transition: none }
+
+.playhead { fill: var(--cream); pointer-events: none; transition: rotate 0.11s linear }
+.playhead line { stroke: var(--cream); stroke-width: 2; opacity: 0.3 }
+
+.hub {
+  position: absolute;
+  inset: 42.5%;
+  display: grid;
+  place-items: center;
+  width: 15%;
+  height: 15%;
+  padding: 0;
+  border: 1px solid var(--edge);
+  border-radius: 50%;
+  background: var(--panel);
+  color: var(--cream);
+}
+
+.hub:hover { background: var(--edge) }
+.hub :global(svg) { width: 38%; height: 38%; fill: currentColor }

@@ -1,7 +1,9 @@
 // The two rings, drawn as circular xylophones round the melody that they make.
+import icons { Icon }
 import ./game
 import ./geometry { Pose, polar }
 import ./music { Bar, Player }
+import ./playback
 import ./third_voice { ThirdVoice }
 
 pub view Wheel() {
@@ -22,8 +24,33 @@ pub view Wheel() {
       }
       <ThirdVoice/>
       for seat, fragment in game.rings.fragments { <Piece seat={seat}/> }
+      <Playhead/>
     </svg>
+    <PlayButton/>
   </div>
+}
+
+view Playhead() {
+  beat = playback.sounding else return
+
+  if playback.mode != :rings { return }
+
+  <g class="playhead" style.rotate="{geometry.pulse_angle(beat.count, game.tune.size)}deg">
+    <line y1="-66" y2="-352"/>
+    <path d="M -7 -364 H 7 L 0 -351 Z"/>
+  </g>
+}
+
+view PlayButton() {
+  is_playing = playback.mode == :rings
+
+  <button
+    class="plain hub"
+    aria-label={if is_playing { "Pause the rings" } else { "Play the rings" }}
+    on.click={playback.toggle_rings()}
+  >
+    <Icon name={if is_playing { icons.pause } else { icons.play }}/>
+  </button>
 }
 
 view Piece(seat: Size) {
@@ -56,8 +83,10 @@ view Piece(seat: Size) {
     />
     <path class="cord" d={geometry.sector(pose.angle, span, pose.radius, 14.0)}/>
     for index, bar in fragment.bars key index {
+      position = if fragment.is_reversed { fragment.bars.size - 1 - index } else { index }
       <Note
         bar={bar}
+        pulse={(game.rings.first_pulse(seat) + 2 * position) % game.tune.size}
         angle={pose.note_angle(index, fragment.bars.size, step)}
         radius={pose.radius}
       />
@@ -66,13 +95,14 @@ view Piece(seat: Size) {
 }
 
 // As on the instrument, a lower note has a longer bar.
-view Note(bar: Bar, angle: F64, radius: F64) {
+view Note(bar: Bar, pulse: Size, angle: F64, radius: F64) {
   length = 78.0 - 4.2 * F64(bar)
   width = if music.is_low(bar) { 34.0 } else { 26.0 }
 
   <g
     class="note"
     class.low={music.is_low(bar)}
+    class.is-struck={playback.is_struck(pulse)}
     transform="translate({polar(angle, radius).text()})"
   >
     <rect

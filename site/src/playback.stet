@@ -1,0 +1,99 @@
+// What's being played, and the pulse that drives both the sound and the picture.
+import ./game
+import ./music { Stroke }
+import ./score { Focus, Tone }
+import ./speaker { Speaker }
+
+// A tone is handed over this long before it's due, so that a busy page doesn't make it late.
+const lead_time = 80ms
+const tune_repeats = 2
+
+// A change of speed takes twelve pulses, which lets a listener follow the voices as they regroup.
+const pace_step = 1.0 / 12.0
+
+// Nothing plays in `waiting` or `paused`, but a move ends only the first.
+pub type Mode = waiting | paused | tune | rings
+
+// `count` goes on rising as the loop repeats. `stroke` is none if no player is heard.
+pub data Beat { count: Int, pulse: Size, stroke: Stroke? }
+
+pub var mode = Mode.waiting
+pub var is_slow = false
+pub var focus = Focus.both
+pub var sounding: Beat? = none
+var pace = 1.0
+
+pub live is_playing = @mode is :tune | :rings
+
+pub fn is_struck(pulse: Size) -> Bool {
+  @sounding is some(beat) and beat.pulse == pulse and beat.stroke is not none
+}
+
+pub fn toggle_tune() {
+  @mode = if @mode == :tune { :waiting } else { :tune }
+}
+
+pub fn toggle_rings() {
+  @mode = if @mode == :rings { :paused } else { :rings }
+}
+
+pub fn set_slow(is_slow: Bool) {
+  @is_slow = is_slow
+  if not @is_playing { @pace = wanted_pace() }
+}
+
+pub fn listen_to(focus: Focus) {
+  @focus = focus
+  @mode = :rings
+}
+
+fn wanted_pace() -> F64 {
+  if @is_slow { 0.0 } else { 1.0 }
+}
+
+task perform {
+  restart on @mode
+
+  @sounding = none
+  if not @is_playing { return }
+  Speaker.wake()
+  var due = 0, count = 0
+  while @mode == :rings or count < tune_repeats * game.tune.size {
+    // After a stall the music goes on from where it was, and doesn't rush to catch up.
+    if due < Clock.monotonic_micros() { due = Clock.monotonic_micros() + 1000 * lead_time.ms() }
+    await sleep_until(due - 1000 * lead_time.ms())
+    beat = sound(count, due)
+    await sleep_until(due)
+    @sounding = beat
+    @pace += (wanted_pace() - @pace).clamp(-pace_step, pace_step)
+    due += 1000 * score.pulse_time(@pace).ms()
+    count += 1
+  }
+
+  await sleep(600ms)
+  @mode = :rings
+}
+
+fn sleep_until(time: Int) {
+  await sleep(Duration.from_ms(max(time - Clock.monotonic_micros(), 0) / 1000))
+}
+
+fn sound(count: Int, due: Int) -> Beat {
+  pulse = count % game.tune.size
+  if @mode == :tune {
+    if game.tune[pulse] is some(bar) { Speaker.play(Tone { bar }, due) }
+    return Beat { count, pulse, stroke: none }
+  }
+
+  stroke = game.strokes[pulse]
+  if not @focus.includes(stroke) { return Beat { count, pulse, stroke: none } }
+  Speaker.play(score.tone_of(stroke, @pace), due)
+  Beat { count, pulse, stroke }
+}
+
+// Whoever moves a ring wants to hear what it did, unless they've asked for quiet.
+task follow_moves {
+  restart on game.rings
+
+  if game.move_count > 0 and @mode != :paused { @mode = :rings }
+}

@@ -1,0 +1,105 @@
+import test_tabs { css, open_tab, wait }
+import ./helpers { SilentSpeaker, solve_first_puzzle }
+
+with test_tabs, Speaker = SilentSpeaker {}
+
+fn tone_count() -> Size { Speaker.play.calls.size }
+
+fn tones(from: Size, count: Size) -> List<Tone> {
+  Speaker.play.calls[from..from + count].map(call => call.args.tone)
+}
+
+fn bars(from: Size, count: Size) -> Text { tones(from, count).map(tone => "{tone.bar}").join(" ") }
+
+// The milliseconds from each tone to the next.
+fn gaps(from: Size, count: Size) -> List<Int> {
+  times = Speaker.play.calls.map(call => call.args.at)
+  List.filled_by(count, i => (times[from + i + 1] - times[from + i]) / 1000)
+}
+
+const first_loop = "5 11 11 9 10 9 3 11 11 9 10 4 5 11 11 9 10 4 5 11 11 9 10 5"
+
+test "the page is silent until it's asked, and then plays the rings evenly, round and round" {
+  tab = open_tab("/")
+  wait(2s)
+  expect tone_count() == 0
+  tab.click("Play the rings")
+  wait(6s)
+  expect bars(0, 24) == first_loop and bars(24, 24) == first_loop
+  expect gaps(0, 48).all(gap => gap == 115)
+}
+
+test "the tune is played twice in its own rhythm, and then the rings come in" {
+  tab = open_tab("/")
+  tab.click("Hear the tune")
+  wait(10s)
+  expect bars(0, 14) == "5 4 3 4 5 5 5 5 4 3 4 5 5 5"
+  expect gaps(0, 7) == [345, 345, 345, 345, 345, 345, 690]
+  expect bars(14, 24) == first_loop and tab.is_visible("Pause the rings")
+}
+
+test "slow strokes come from the two sides in turn" {
+  tab = open_tab("/")
+  tab.click("Slow")
+  tab.click("Play the rings")
+  wait(12s)
+  expect gaps(0, 30).all(gap => gap == 380)
+  for pulse, tone in tones(0, 30) {
+    expect tone.pan == if pulse % 2 == 0 { -0.85 } else { 0.85 }
+  }
+}
+
+test "a change of speed glides, and drops no stroke" {
+  tab = open_tab("/")
+  tab.click("Slow")
+  tab.click("Play the rings")
+  tab.click("Full speed")
+  wait(6s)
+  expect bars(0, 24) == first_loop
+  expect gaps(0, 12) == gaps(0, 12).sorted().reversed() and gaps(0, 1)[0] > 300
+  expect gaps(12, 10).all(gap => gap == 115)
+}
+
+test "each player, and the low notes, can be heard alone" {
+  (label, expected) = each(
+    ("Outer", "5 11 10 3 11 10 5"),
+    ("Inner", "11 9 9 11 9 4 11"),
+    ("Low notes", "5 3 4 5 4 5 5"),
+  )
+
+  tab = open_tab("/")
+  tab.click(label)
+  wait(3s)
+  expect bars(0, 7) == expected
+}
+
+test "a move starts the rings, and is heard" {
+  tab = open_tab("/")
+  tab.click("Outer fragment 2")
+  tab.click("Outer fragment 2")
+  wait(2s)
+  expect bars(0, 12) == "5 11 11 9 10 9 10 11 11 9 3 4"
+}
+
+test "a pause lasts through a move, and through a win" {
+  tab = open_tab("/")
+  tab.click("Play the rings")
+  wait(1s)
+  tab.click("Pause the rings")
+  before = tone_count()
+  solve_first_puzzle(tab)
+  wait(3s)
+  expect tone_count() == before and tab.count(css(".is-struck")) == 0
+}
+
+test "the bar that's lit is the one that's sounding" {
+  tab = open_tab("/")
+  tab.click("Slow")
+  tab.click("Outer fragment 1")
+  tab.click("Outer fragment 1")
+  wait(200ms)
+  for bar in "10 11 11 9 5 9 3".words() {
+    expect tab.texts(css(".note.is-struck")) == [bar]
+    wait(380ms)
+  }
+}

@@ -1,0 +1,99 @@
+// Plays tones through Web Audio. Tests put a silent Speaker in this one's place.
+import browser
+import ./music
+import ./score { Tone }
+import ./timbre
+
+pub port Speaker {
+  // Gets ready to play. Some browsers allow that only during a click or a key press.
+  wake()
+
+  // `at` is in microseconds on the monotonic clock. A time that has passed means at once.
+  play(tone: Tone, at: Int)
+}
+
+pub data WebAudio {}
+
+pub WebAudio is Speaker {
+  fn wake(self) { wake_instrument() }
+
+  fn play(self, tone: Tone, at: Int) { schedule(tone, at) }
+}
+
+data Instrument { context: AudioContext, bars: List<AudioBuffer>, room: GainNode }
+
+var instrument: Instrument? = none
+
+// The audio clock's time less the page's, in seconds.
+var clock_offset = 0.0
+
+pub var is_unavailable = false
+
+fn wake_instrument() {
+  @is_unavailable = not window.supports("AudioContext")
+  if @is_unavailable { return }
+  if @instrument is none { @instrument = build_instrument() }
+  if @instrument is some(it) and it.context.state != :running { resume(it.context) }
+}
+
+action resume(context: AudioContext) {
+  restart if running
+
+  // If the browser refuses, the next click asks again.
+  await context.resume() catch _ {}
+}
+
+fn build_instrument() -> Instrument {
+  context = AudioContext()
+  bars = List.filled_by(music.bar_count, i => {
+    buffer_of(context, [timbre.struck_bar(i + 1, context.sample_rate)])
+  })
+
+  Instrument { context, bars, room: build_room(context) }
+}
+
+// Returns the node to play into. It adds a little echo, and keeps a heap of notes from clipping.
+fn build_room(context: AudioContext) -> GainNode {
+  rate = context.sample_rate
+  room = GainNode(context, gain: 0.8)
+  echo =
+    ConvolverNode(context, buffer: buffer_of(context, [timbre.echo(1, rate), timbre.echo(2, rate)]))
+  echo_level = GainNode(context, gain: 0.3)
+  limiter = DynamicsCompressorNode(context, threshold: -6, knee: 4, ratio: 16, attack: 0.002)
+  room.connect(limiter)
+  room.connect(echo)
+  echo.connect(echo_level)
+  echo_level.connect(limiter)
+  limiter.connect(context.destination)
+  room
+}
+
+fn buffer_of(context: AudioContext, channels: [List<F32>]) -> AudioBuffer {
+  buffer = context.create_buffer(channels.size, channels[0].size, context.sample_rate)
+  for channel, samples in channels { buffer.copy_to_channel(samples, channel) }
+
+  buffer
+}
+
+fn schedule(tone: Tone, at: Int) {
+  Instrument { context, bars, room } = @instrument else return
+
+  // A stopped context would save up its notes, and play them all at once when it started.
+  if context.state != :running and at > Clock.monotonic_micros() { return }
+  source =
+    AudioBufferSourceNode(context, buffer: bars[tone.bar - 1], detune: 1200 * tone.octaves_up)
+  mallet = BiquadFilterNode(context, type: :highshelf, frequency: 900, gain: -16.0 * tone.softness)
+  side = StereoPannerNode(context, pan: tone.pan)
+  source.connect(mallet)
+  mallet.connect(side)
+  side.connect(room)
+  source.start(audio_time(context, at))
+}
+
+// The audio clock moves in jerks, so following it closely would make the pulse uneven. The offset
+// between the clocks is kept until they've really drifted apart.
+fn audio_time(context: AudioContext, at: Int) -> F64 {
+  offset = context.current_time - F64(Clock.monotonic_micros()) / 1e6
+  if (offset - @clock_offset).abs() > 0.05 { @clock_offset = offset }
+  max(F64(at) / 1e6 + @clock_offset, 0.0)
+}
