@@ -1,12 +1,13 @@
 // What's being played, and the pulse that drives both the sound and the picture.
 import ./game
-import ./music { Stroke }
+import ./music { Bar, Player, Stroke }
 import ./score { Focus, Tone }
 import ./speaker { Speaker }
 
 // A tone is handed over this long before it's due, so that a busy page doesn't make it late.
 const lead_time = 80ms
 const tune_repeats = 2
+const encore_repeats = 2
 
 // A change of speed takes twelve pulses, which lets a listener follow the voices as they regroup.
 const pace_step = 1.0 / 12.0
@@ -22,8 +23,26 @@ pub var is_slow = false
 pub var focus = Focus.both
 pub var sounding: Beat? = none
 var pace = 1.0
+var struck_by_hand: Bar? = none
+
+// For this many more pulses, a third player picks out the tune that has just been found.
+var encore_left = 0
 
 pub live is_playing = @mode is :tune | :rings
+
+pub live is_encore = @mode == :rings and @encore_left > 0
+pub live ringing_bar = @struck_by_hand else sounding_bar()
+
+fn sounding_bar() -> Bar? {
+  beat = try @sounding
+  if @mode == :tune { try game.tune.get(beat.pulse) } else { beat.stroke?.bar }
+}
+
+// The bar that a player is striking, or else the one that they'll strike next.
+pub fn aim_of(player: Player) -> Bar {
+  pulse = if @mode == :rings { @sounding?.pulse else 0 } else { 0 }
+  game.strokes[(pulse + (pulse + Int(player)) % 2) % game.strokes.size].bar
+}
 
 pub fn is_struck(pulse: Size) -> Bool {
   @sounding is some(beat) and beat.pulse == pulse and beat.stroke is not none
@@ -45,6 +64,16 @@ pub fn set_slow(is_slow: Bool) {
 pub fn listen_to(focus: Focus) {
   @focus = focus
   @mode = :rings
+}
+
+pub action strike(bar: Bar) {
+  restart if running
+
+  Speaker.wake()
+  Speaker.play(Tone { bar }, Clock.monotonic_micros())
+  @struck_by_hand = bar
+  await sleep(120ms)
+  @struck_by_hand = none
 }
 
 fn wanted_pace() -> F64 {
@@ -86,6 +115,11 @@ fn sound(count: Int, due: Int) -> Beat {
   }
 
   stroke = game.strokes[pulse]
+  if @encore_left > 0 {
+    @encore_left -= 1
+    if music.is_low(stroke.bar) { Speaker.play(Tone { bar: stroke.bar, octaves_up: 2 }, due) }
+  }
+
   if not @focus.includes(stroke) { return Beat { count, pulse, stroke: none } }
   Speaker.play(score.tone_of(stroke, @pace), due)
   Beat { count, pulse, stroke }
@@ -96,4 +130,15 @@ task follow_moves {
   restart on game.rings
 
   if game.move_count > 0 and @mode != :paused { @mode = :rings }
+}
+
+// On a real amadinda, a third player doubles the hidden tune two octaves up.
+task celebrate {
+  restart on game.is_solved
+
+  @encore_left = 0
+  if not game.is_solved { return }
+  set_slow(false)
+  @focus = :both
+  @encore_left = encore_repeats * game.tune.size
 }

@@ -103,3 +103,37 @@ test "the bar that's lit is the one that's sounding" {
     wait(380ms)
   }
 }
+
+test "a win brings in both players at full speed, and a third for two loops" {
+  tab = open_tab("/")
+  tab.click("Slow")
+  tab.click("Outer")
+  solve_first_puzzle(tab)
+  expect tab.has_text(css(".tally"), "A third player")
+  wait(15s)
+  doubled = tones(0, tone_count()).filter(tone => tone.octaves_up == 2)
+  expect doubled.map(tone => Int(tone.bar)).sorted() == [3, 3, 4, 4, 4, 4, 5, 5, 5, 5, 5, 5, 5, 5]
+  expect gaps(tone_count() - 25, 24).all(gap => gap == 115)
+  expect not tab.has_text(css(".tally"), "A third player")
+}
+
+test "the mallets come down in turn, each on its own player's bar" {
+  tab = open_tab("/")
+  tab.click("Slow")
+  tab.click("Play the rings")
+  wait(200ms)
+  for (player, bar) in [("outer", 5), ("inner", 11), ("outer", 11), ("inner", 9), ("outer", 10)] {
+    expect tab.count(css(".is-down")) == 1 and tab.texts(css(".key.is-struck")) == ["{bar}"]
+    style = tab.attribute(css(".{player}.is-down"), "style") else ""
+    expect style.contains(" {32 * bar - 8}px ")
+    wait(380ms)
+  }
+}
+
+test "a bar can be struck by hand, and only those below the mark are shown as low" {
+  tab = open_tab("/")
+  tab.click("Bar 6, the marked bar")
+  tab.press_in("Bar 2", "enter")
+  expect bars(0, tone_count()) == "6 2"
+  expect tab.texts(css(".key.low")) == ["1", "2", "3", "4", "5"]
+}

@@ -3,6 +3,7 @@ import icons { Icon }
 import ./playback
 import ./score { Focus }
 import ./speaker
+import ./xylophone { Xylophone }
 
 pub view PlayersCard() {
   <section class="panel players" aria-label="The players">
@@ -19,6 +20,7 @@ pub view PlayersCard() {
         </button>
       </div>
     </header>
+    <Xylophone/>
     <footer>
       "Listen to"
       <div class="segmented" role="group" aria-label="Listen to">

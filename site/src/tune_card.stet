@@ -22,7 +22,10 @@ pub view TuneCard() {
     </header>
     <Roll/>
     <p class="tally">
-      "{game.likeness.found_count()} of {game.likeness.note_count()} notes in place"
+      <span>"{game.likeness.found_count()} of {game.likeness.note_count()} notes in place"</span>
+      if playback.is_encore {
+        <span class="encore">"A third player echoes them up high"</span>
+      }
     </p>
   </section>
 }

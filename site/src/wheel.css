@@ -42,4 +42,4 @@
 }
 
 .hub:hover { background: var(--edge) }
-.hub :global(svg) { width: 38%; height: 38%; fill: currentColor }
+.hub-icon { width: 38%; height: 38%; fill: currentColor }

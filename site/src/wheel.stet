@@ -49,7 +49,7 @@ view PlayButton() {
     aria-label={if is_playing { "Pause the rings" } else { "Play the rings" }}
     on.click={playback.toggle_rings()}
   >
-    <Icon name={if is_playing { icons.pause } else { icons.play }}/>
+    <Icon class="hub-icon" name={if is_playing { icons.pause } else { icons.play }}/>
   </button>
 }
 
