@@ -44,7 +44,7 @@ pub view Prompt() {
         other = if game.rings.player_at(seat) == :outer { "inner" } else { "outer" }
         "Press it again to reverse it, or press an {other} fragment to trade."
       } else {
-        "Turn a ring, or press a fragment to pick it up."
+        "Drag a ring round to turn it, or press a fragment to pick it up."
       }
     </p>
   </div>

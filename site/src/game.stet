@@ -14,22 +14,26 @@ var history = undo.History<Attempt>.new()
 // The seat of the fragment that has been picked up, to be reversed or traded.
 pub var picked: Size? = none
 
+// The move that a drag would make. It's seen and heard, but doesn't count until it's let go.
+pub var trial: Move? = none
+
 pub live tune = @song.puzzle.tune
 
 pub live par =
   (solver.shortest_route(@song.puzzle.start, @tune) else panic("every puzzle has an answer")).size
 
-pub live rings = @attempt.rings
+pub live settled_rings = @attempt.rings
+pub live rings = if @trial is some(move) { @settled_rings.after([move]) } else { @settled_rings }
 pub live strokes = @rings.strokes()
 pub live likeness = Likeness(@strokes, @tune)
-pub live is_solved = music.produces(@strokes, @tune)
+pub live is_solved = music.produces(@settled_rings.strokes(), @tune)
 pub live move_count = @attempt.moves.size
 pub live can_undo = @history.can_undo()
 pub live can_redo = @history.can_redo()
 
 pub fn play(move: Move) {
   @history.change(edit @attempt, it => it.play(move))
-  @picked = none
+  put_down()
 }
 
 // Picks a fragment up. If one is up already, it's reversed by a second press, or traded by a press
@@ -42,7 +46,15 @@ pub fn press(seat: Size) {
   }
 }
 
-pub fn put_down() { @picked = none }
+pub fn try_out(move: Move?) {
+  @picked = none
+  @trial = move
+}
+
+pub fn put_down() {
+  @picked = none
+  @trial = none
+}
 
 pub fn reverse_picked() {
   if @picked is some(seat) { play(:reverse(seat)) }
@@ -50,16 +62,16 @@ pub fn reverse_picked() {
 
 pub fn undo_move() {
   @history.undo(edit @attempt)
-  @picked = none
+  put_down()
 }
 
 pub fn redo_move() {
   @history.redo(edit @attempt)
-  @picked = none
+  put_down()
 }
 
 pub fn start_over() {
   start = @song.puzzle.start
   @history.change(edit @attempt, it => it = Attempt(start))
-  @picked = none
+  put_down()
 }

@@ -14,6 +14,15 @@ pub fn polar(angle: F64, radius: F64) -> Point {
   Point { x: radius * radians.sin(), y: -radius * radians.cos() }
 }
 
+pub fn Point.angle(self) -> F64 { @x.atan2(-@y) * 180.0 / pi }
+
+pub fn Point.radius(self) -> F64 { @x.hypot(@y) }
+
+// How far it is from one angle to another, from -180 to 180.
+pub fn shortest_turn(from: F64, to: F64) -> F64 {
+  to - from - 360.0 * ((to - from) / 360.0).round()
+}
+
 pub fn Point.text(self) -> Text { "{@x.to_fixed(1)} {@y.to_fixed(1)}" }
 
 pub table ring_radius(player: Player) -> F64 {
@@ -34,6 +43,30 @@ pub fn pose_of(rings: Rings, seat: Size) -> Pose {
     angle: pulse_angle(rings.first_pulse(seat) + rings.fragment_size - 1, 2 * rings.beats()),
     radius: ring_radius(rings.player_at(seat)),
     facing: if rings.fragments[seat].is_reversed { -1.0 } else { 1.0 },
+  }
+}
+
+// The seat whose fragment covers this point. The gap between the rings is split between them.
+pub fn seat_at(rings: Rings, point: Point) -> Size? {
+  for seat in 0..rings.fragments.size {
+    pose = pose_of(rings, seat)
+    is_on_ring = (point.radius() - pose.radius).abs() <= ring_width / 2.0 + 4.0
+    off_center = shortest_turn(pose.angle, point.angle()).abs()
+    if is_on_ring and off_center <= 180.0 / F64(rings.per_ring()) { return seat }
+  }
+
+  none
+}
+
+// Goes a share of the way to another pose, or all of it once what's left is too little to see.
+pub fn Pose.toward(self, goal: Pose, share: F64) -> Pose {
+  turn = shortest_turn(@angle, goal.angle)
+  (rise, flip) = (goal.radius - @radius, goal.facing - @facing)
+  if turn.abs() < 0.1 and rise.abs() < 0.3 and flip.abs() < 0.005 { return goal }
+  Pose {
+    angle: @angle + turn * share,
+    radius: @radius + rise * share,
+    facing: @facing + flip * share,
   }
 }
 

@@ -129,7 +129,8 @@ fn sound(count: Int, due: Int) -> Beat {
 task follow_moves {
   restart on game.rings
 
-  if game.move_count > 0 and @mode != :paused { @mode = :rings }
+  has_moved = game.move_count > 0 or game.trial is not none
+  if has_moved and @mode != :paused { @mode = :rings }
 }
 
 // On a real amadinda, a third player doubles the hidden tune two octaves up.

@@ -48,6 +48,10 @@ pub fn Rings.player_at(self, seat: Size) -> Player {
   if seat < @per_ring() { :outer } else { :inner }
 }
 
+pub fn Rings.seat_of(self, id: Int) -> Size {
+  @fragments.find_where(fragment => fragment.id == id) else panic("no fragment has the id {id}")
+}
+
 pub fn Rings.seat_name(self, seat: Size) -> Text {
   "{@player_at(seat).title} fragment {seat % @per_ring() + 1}"
 }

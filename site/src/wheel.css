@@ -1,5 +1,5 @@
 .wheel { position: relative; width: min(100%, max(100dvh - 190px, 420px)) }
-#wheel { display: block; width: 100%; overflow: visible }
+#wheel { display: block; width: 100%; overflow: visible; touch-action: none; -webkit-tap-highlight-color: transparent }
 
 .track { fill: none; stroke: #0f0b09 }
 
@@ -12,7 +12,7 @@
 .note.low rect { fill: var(--gold) }
 .note.low text { font-size: 24px; font-weight: 700 }
 
-.fragment { cursor: pointer; outline: none }
+.fragment { cursor: grab; outline: none }
 .fragment:hover .tray, .fragment[aria-pressed="true"] .tray { filter: brightness(1.35) }
 
 .outline { fill: none; stroke: transparent; stroke-width: 3; stroke-linejoin: round; transition: stroke 0.15s }

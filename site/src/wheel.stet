@@ -1,7 +1,8 @@
 // The two rings, drawn as circular xylophones round the melody that they make.
 import icons { Icon }
 import ./game
-import ./geometry { Pose, polar }
+import ./geometry { polar }
+import ./hand
 import ./music { Bar, Player }
 import ./playback
 import ./third_voice { ThirdVoice }
@@ -56,7 +57,7 @@ view PlayButton() {
 view Piece(seat: Size) {
   fragment = game.rings.fragments.get(seat) else return
   player = game.rings.player_at(seat)
-  pose = geometry.pose_of(game.rings, seat)
+  pose = hand.pose_of(fragment.id)
   step = 360.0 / F64(game.rings.beats())
   span = step * F64(fragment.bars.size) * pose.facing.abs()
   notes = fragment.notes().map(bar => "{bar}").join(" ")
@@ -69,7 +70,8 @@ view Piece(seat: Size) {
     aria-label={game.rings.seat_name(seat)}
     aria-description="Bars {notes}"
     aria-pressed={game.picked == seat}
-    on.click={game.press(seat)}
+    on.pointerdown={hand.take_hold(seat, event)}
+    on.click={hand.click(seat)}
     on.keydown.enter.prevent={game.press(seat)}
     on.keydown.space.prevent={game.press(seat)}
   >

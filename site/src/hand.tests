@@ -1,0 +1,99 @@
+import test_tabs { BrowserTab, css, open_blank_tab, open_tab, wait }
+import ./geometry { polar }
+import ./helpers { SilentSpeaker, low_notes, moves_line, notes_of }
+import ./speaker { Speaker }
+
+with test_tabs, Speaker = SilentSpeaker {}
+
+const outer = 305.0
+const inner = 212.0
+
+fn point(tab: BrowserTab, angle: F64, radius: F64) {
+  at = polar(angle, radius)
+  tab.point_at(css("#wheel"), at.x, at.y)
+}
+
+fn drag_through(tab: BrowserTab, path: [(F64, F64)]) {
+  point(tab, path[0].0, path[0].1)
+  tab.pointer_down()
+  for (angle, radius) in path[1..] { point(tab, angle, radius) }
+}
+
+const winning_turn = [(165.0, inner), (150.0, inner), (120.0, inner), (85.0, inner), (47.0, inner)]
+
+test "a dragged ring is heard as it turns, and wins only when it's let go" {
+  tab = open_tab("/")
+  drag_through(tab, winning_turn)
+  expect low_notes(tab) == "5434555" and tab.is_visible("Pause the rings")
+  expect not tab.is_visible("There it is.")
+  tab.pointer_up()
+  expect tab.is_visible("There it is.") and moves_line(tab) == "1 move · par 1"
+  expect tab.is_disabled("Reverse")
+}
+
+test "a fragment that's carried to the other ring is traded" {
+  tab = open_tab("/")
+  drag_through(tab, [(30.0, outer), (30.0, 280.0), (32.0, inner), (100.0, inner), (165.0, inner)])
+  tab.pointer_up()
+  expect notes_of(tab, "Outer fragment 1") == "9 4 11"
+  expect notes_of(tab, "Inner fragment 1") == "5 11 10"
+  expect moves_line(tab) == "1 move · par 1" and tab.is_disabled("Reverse")
+}
+
+test "a drag that comes back to its start neither moves nor picks anything" {
+  tab = open_tab("/")
+  drag_through(tab, [(30.0, outer), (45.0, outer), (70.0, outer), (31.0, outer)])
+  tab.pointer_up()
+  expect tab.is_disabled("Undo") and tab.is_disabled("Reverse")
+}
+
+test "a shaky press still picks a fragment up" {
+  tab = open_tab("/")
+  drag_through(tab, [(30.0, outer), (32.0, outer)])
+  tab.pointer_up()
+  expect tab.is_enabled("Reverse")
+}
+
+test "Escape gives up a drag" {
+  tab = open_tab("/")
+  drag_through(tab, winning_turn)
+  tab.press("escape")
+  tab.pointer_up()
+  expect low_notes(tab) == "5345455" and tab.is_disabled("Undo")
+}
+
+test "a finger turns a ring, unless the touch is interrupted" {
+  set_time_limit(120s)
+  is_interrupted = each(false, true)
+  tab = open_blank_tab()
+  tab.add_touch_screen()
+  tab.visit("/")
+  for index, (angle, radius) in winning_turn {
+    at = polar(angle, radius)
+    if index == 0 {
+      tab.finger_down(css("#wheel"), at.x, at.y)
+    } else {
+      tab.finger_move(css("#wheel"), at.x, at.y)
+    }
+  }
+
+  if is_interrupted { tab.cancel_touch() } else { tab.finger_up() }
+  expect low_notes(tab) == if is_interrupted { "5345455" } else { "5434555" }
+}
+
+test "each bar comes to rest on its own pulse and ring" {
+  tab = open_tab("/")
+  tab.click("Turn the outer ring clockwise")
+  for _ in 0..2 { tab.press_in("Outer fragment 2", "enter") }
+  wait(2s)
+
+  // The only 3 was on pulse 6. The turn took it to 8, and the reversal to 12, at the bottom.
+  expect tab.attribute(css(".note", text: "3"), "transform") == "translate(0.0 305.0)"
+  tab.press_in("Outer fragment 2", "enter")
+  tab.press_in("Inner fragment 1", "enter")
+  wait(2s)
+
+  // That seat has pulses 9, 11 and 13, and the 3 is the last of them.
+  expect tab.attribute(css(".note", text: "3"), "transform") == "translate(-54.9 204.8)"
+  expect tab.is_focused("Outer fragment 2")
+}
