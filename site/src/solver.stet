@@ -3,6 +3,7 @@
 // There are too many arrangements to search move by move. But once the turn and the tune's start
 // are chosen, each seat needs a certain pattern of low notes, and few fragments will fit it.
 import ./music { Bar, Tune }
+import ./puzzle { Puzzle }
 import ./rings { Fragment, Move, Rings }
 
 // One way to finish. Seat `i` gets the fragment that's now in seat `sources[i]`.
@@ -18,6 +19,11 @@ pub fn shortest_route(rings: Rings, tune: [Bar?]) -> List<Move>? {
     .flat_map(steps => goals_after_turn(rings, steps, tune))
   best = try goals.min_by(goal => goal.cost())
   best.moves(rings)
+}
+
+pub fn par(puzzle: Puzzle) -> Size {
+  route = shortest_route(puzzle.start, puzzle.tune) else panic("a scramble can be undone")
+  route.size
 }
 
 fn goals_after_turn(rings: Rings, steps: Int, tune: [Bar?]) -> List<Goal> {

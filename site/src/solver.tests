@@ -1,4 +1,3 @@
-import ./puzzle
 import ./songbook
 
 fn route_of(rings: Rings, tune: [Bar?]) -> List<Move> {
