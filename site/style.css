@@ -33,12 +33,16 @@ svg text {
   user-select: none;
 }
 
+dialog { border: 1px solid var(--edge); background: var(--panel); color: var(--cream) }
+dialog h2 { font-size: 1.5rem; font-weight: 500 }
+
 /* The layout */
 
 .page { max-width: 1280px; margin-inline: auto; padding: 12px 28px; background: none; color: inherit }
 
 .masthead { display: flex; align-items: center; gap: 18px; min-height: 44px }
 .masthead h1 { font-size: 1.6rem; font-weight: 500; white-space: nowrap }
+.masthead nav { display: flex; gap: 6px; margin-inline-start: auto }
 .masthead p { color: var(--faint); font: italic 1.05rem var(--font-heading) }
 
 main {
@@ -55,6 +59,7 @@ main > * { grid-column: 2 }
 .intro { align-self: end }
 .move-bar { grid-row: 4 }
 .intro h2 { font-size: 2rem; font-weight: 500; line-height: 1.2 }
+.intro small { margin-inline-end: 4px; color: var(--gold); font-size: 0.55em; font-style: italic }
 .intro > p { color: var(--faint) }
 
 .panel { display: grid; gap: 8px; padding: 12px 16px; border: 1px solid var(--edge); border-radius: 16px; background: var(--panel) }

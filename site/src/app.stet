@@ -1,6 +1,8 @@
+import icons { Icon }
 import ./controls { MoveBar, Prompt, RingControls }
 import ./game
 import ./players_card { PlayersCard }
+import ./puzzle_list { PuzzleList }
 import ./speaker { Speaker, WebAudio }
 import ./tune_card { TuneCard }
 import ./wheel { Wheel }
@@ -8,14 +10,19 @@ import ./wheel { Wheel }
 with Speaker = WebAudio {}
 
 view Page() {
-  <div class="page dark" on.click={Speaker.wake()}>
+  var shows_puzzles = false
+
+  <div class="page dark" role="presentation" on.click={Speaker.wake()}>
     <header class="masthead">
       <h1>"The Third Melody"</h1>
       <p>"Two players, and a tune that neither is playing."</p>
+      <nav>
+        <button on.click={@shows_puzzles = true}><Icon name={icons.list_music}/>"Puzzles"</button>
+      </nav>
     </header>
     <main>
       <section class="intro">
-        <h2>{game.song.title}</h2>
+        <h2><small>"No. {game.number}"</small>" {game.song.title}"</h2>
         <p>{game.song.tip}</p>
       </section>
       <TuneCard/>
@@ -27,5 +34,6 @@ view Page() {
       <MoveBar/>
       <PlayersCard/>
     </main>
+    if @shows_puzzles { <PuzzleList on.close={@shows_puzzles = false}/> }
   </div>
 }

@@ -2,6 +2,7 @@
 import icons { Icon }
 import ./game
 import ./music { Player }
+import ./playback
 
 pub view RingControls() {
   <div class="ring-controls">
@@ -47,6 +48,18 @@ pub view Prompt() {
         "Drag a ring round to turn it, or press a fragment to pick it up."
       }
     </p>
+    if game.is_solved {
+      <button
+        class="primary"
+        on.click={
+          game.open_next()
+          playback.introduce_tune()
+        }
+      >
+        "Next puzzle"
+        <Icon name={icons.arrow_right}/>
+      </button>
+    }
   </div>
 }
 

@@ -1,14 +1,20 @@
 // The puzzle that's open, and what has been done to it.
+import router
+import storage
 import extra/undo
 import ./attempt { Attempt }
+import ./composer { Number }
 import ./likeness { Likeness }
 import ./music
+import ./progress { Medal, Progress }
 import ./rings { Move }
 import ./solver
-import ./songbook
 
-pub var song = songbook.songs[0]
-var attempt = Attempt(songbook.songs[0].puzzle.start)
+live progress = storage.slot("third-melody.progress", Progress())
+
+pub var number: Number = number_in_address() else @progress.value.first_unsolved()
+pub var song = composer.song(@number)
+var attempt = Attempt(@song.puzzle.start)
 var history = undo.History<Attempt>.new()
 
 // The seat of the fragment that has been picked up, to be reversed or traded.
@@ -31,9 +37,31 @@ pub live move_count = @attempt.moves.size
 pub live can_undo = @history.can_undo()
 pub live can_redo = @history.can_redo()
 
+pub fn medal(puzzle_number: Int) -> Medal? { @progress.value.medal(puzzle_number) }
+
+fn number_in_address() -> Number? { Number.of(try router.query("puzzle")?.to_int()) }
+
+pub fn open(chosen: Number) {
+  @number = chosen
+  @song = composer.song(chosen)
+  @attempt = Attempt(@song.puzzle.start)
+  @history.clear()
+  put_down()
+  router.replace("?puzzle={chosen}")
+}
+
+pub fn open_next() { open(Number.of(@number + 1) else 1) }
+
 pub fn play(move: Move) {
   @history.change(edit @attempt, it => it.play(move))
   put_down()
+  if @is_solved { record_win() }
+}
+
+fn record_win() {
+  solved = @number
+  earned: Medal = if @move_count == @par { :perfect } else { :found }
+  @progress.change(it => it.award(solved, earned))
 }
 
 // Picks a fragment up. If one is up already, it's reversed by a second press, or traded by a press

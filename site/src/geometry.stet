@@ -87,3 +87,27 @@ pub fn sector(angle: F64, span: F64, radius: F64, width: F64) -> Text {
     + "L {polar(to - near_gap, near).text()} "
     + "A {near} {near} 0 0 0 {polar(from + near_gap, near).text()} Z"
 }
+
+// A closed line that bends round the hub from each note to the next.
+pub fn melody_line(tune: [Bar?]) -> Text {
+  var notes = List<(F64, F64)>()
+  for pulse, note in tune {
+    bar = note else continue
+    notes.push((pulse_angle(pulse, tune.size), melody_radius(bar)))
+  }
+
+  (first_angle, first_radius) = notes.first() else return ""
+  notes.push((first_angle + 360.0, first_radius))
+  var points = List<Text>()
+  for at in 1..notes.size { points.extend(bend(notes[at - 1], notes[at])) }
+
+  "M {points.join(" L ")} Z"
+}
+
+fn bend(from: (F64, F64), to: (F64, F64)) -> List<Text> {
+  List.filled_by(16, step => {
+    share = F64(step) / 16.0
+    eased = share * share * (3.0 - 2.0 * share)
+    polar(from.0 + (to.0 - from.0) * share, from.1 + (to.1 - from.1) * eased).text()
+  })
+}

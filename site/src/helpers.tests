@@ -25,3 +25,5 @@ pub SilentSpeaker is Speaker {
 
   fn play(self, _tone: Tone, _at: Int) {}
 }
+
+pub fn heading(tab: BrowserTab) -> Text { tab.texts(css(".intro h2")).join("") }

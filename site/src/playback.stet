@@ -48,6 +48,11 @@ pub fn is_struck(pulse: Size) -> Bool {
   @sounding is some(beat) and beat.pulse == pulse and beat.stroke is not none
 }
 
+// A puzzle opens with its tune, unless the player has asked for quiet.
+pub fn introduce_tune() {
+  if @mode != :paused { @mode = :tune }
+}
+
 pub fn toggle_tune() {
   @mode = if @mode == :tune { :waiting } else { :tune }
 }
@@ -81,7 +86,7 @@ fn wanted_pace() -> F64 {
 }
 
 task perform {
-  restart on @mode
+  restart on @mode, game.number
 
   @sounding = none
   if not @is_playing { return }

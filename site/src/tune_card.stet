@@ -10,7 +10,10 @@ pub view TuneCard() {
   <section class="panel tune" aria-label="The tune to find">
     <header>
       <h3>"The tune to find"</h3>
-      <button class.primary={playback.mode == :waiting} on.click={playback.toggle_tune()}>
+      <button
+        class.primary={playback.mode == :waiting and not game.is_solved}
+        on.click={playback.toggle_tune()}
+      >
         if playback.mode == :tune {
           <Icon name={icons.square}/>
           "Stop the tune"

@@ -1,0 +1,71 @@
+import test_tabs { css, open_blank_tab, open_tab, wait }
+import ./helpers { SilentSpeaker, heading, moves_line, solve_first_puzzle }
+import ./speaker { Speaker }
+
+with test_tabs, Speaker = SilentSpeaker {}
+
+test "the next puzzle starts afresh, and plays its tune" {
+  tab = open_tab("/")
+  expect not tab.is_visible("Next puzzle")
+  solve_first_puzzle(tab)
+  tab.press_in("Outer fragment 4", "enter")
+  wait(2500ms)
+  before = Speaker.play.calls.size
+  tab.click("Next puzzle")
+  wait(1s)
+  expect Speaker.play.calls[before..].map(call => Int(call.args.tone.bar)) == [3, 4, 5, 4, 3]
+  expect heading(tab) == "No. 2 Skipping Stones" and tab.address() == "/?puzzle=2"
+  expect moves_line(tab) == "0 moves · par 1" and tab.count(css(".fragment")) == 6
+  expect tab.is_disabled("Undo") and tab.is_disabled("Reverse")
+}
+
+test "a win is remembered, and a worse one doesn't take its star away" {
+  tab = open_tab("/")
+  for label in ["Turn the outer ring clockwise", "Turn the inner ring clockwise"] {
+    tab.click(label)
+  }
+
+  solve_first_puzzle(tab)
+  tab.click("Puzzles")
+  expect tab.is_visible("1 of 12 found")
+  tab.click("Little Lamb, found")
+  solve_first_puzzle(tab)
+  for label in ["Turn the outer ring clockwise", "Turn the inner ring clockwise"] {
+    tab.click(label)
+  }
+
+  expect tab.is_visible("There it is.")
+  tab.visit("/")
+  expect heading(tab) == "No. 2 Skipping Stones"
+  tab.click("Puzzles")
+  expect tab.is_visible("Little Lamb, found with a star") and tab.count(css(".is-found")) == 1
+}
+
+test "two tabs keep each other's wins" {
+  (first, second) = (open_tab("/?puzzle=1"), open_tab("/?puzzle=2"))
+  solve_first_puzzle(first)
+  for _ in 0..2 { second.press_in("Outer fragment 2", "enter") }
+  first.click("Puzzles")
+  expect first.is_visible("2 of 12 found") and heading(first) == "No. 1 Little Lamb"
+}
+
+test "a composed puzzle's address gives someone else the same puzzle" {
+  tab = open_tab("/")
+  tab.click("Puzzles")
+  tab.click("Compose a new one")
+  friend = open_tab(tab.address(), browser: "friend")
+  expect friend.has_text(css(".intro"), "The page composed this one.")
+  expect heading(friend) == heading(tab) and friend.texts(css(".note")) == tab.texts(css(".note"))
+}
+
+test "a bad address or damaged storage gives the first puzzle" {
+  tab = open_blank_tab()
+  tab.store(:local, "third-melody.progress", "[nonsense")
+  tab.visit("/?puzzle={each("0", "-3", "two", "", "100000", "99999999999999999999")}")
+  expect heading(tab) == "No. 1 Little Lamb"
+}
+
+test "no song opens solved" {
+  tab = open_tab("/?puzzle={each(1..=12)}")
+  expect tab.is_visible(css(".prompt")) and not tab.is_visible("There it is.")
+}
