@@ -15,6 +15,7 @@
   text-align: center;
 }
 
+.advice { color: var(--gold) }
 .prompt.solved { color: var(--cream) }
 .prompt strong { color: var(--gold); font: italic 500 1.35rem var(--font-heading) }
 

@@ -3,6 +3,7 @@ import icons { Icon }
 import ./game
 import ./music { Player }
 import ./playback
+import ./rings { Move }
 
 pub view RingControls() {
   <div class="ring-controls">
@@ -44,6 +45,8 @@ pub view Prompt() {
       } else if game.picked is some(seat) {
         other = if game.rings.player_at(seat) == :outer { "inner" } else { "outer" }
         "Press it again to reverse it, or press an {other} fragment to trade."
+      } else if game.hint is some(move) {
+        <span class="advice">{advice(move)}</span>
       } else {
         "Drag a ring round to turn it, or press a fragment to pick it up."
       }
@@ -63,9 +66,24 @@ pub view Prompt() {
   </div>
 }
 
+fn advice(move: Move) -> Text {
+  match move {
+    :turn(player, steps) => {
+      direction = if steps > 0 { "clockwise" } else { "counterclockwise" }
+      "Turn the {player.name} ring {steps.abs().with_noun("step", "steps")} {direction}."
+    }
+    :reverse(seat) => "Reverse the glowing one, {name_of(seat)}."
+    :trade(a, b) => "Trade the glowing ones, {name_of(a)} and {name_of(b)}."
+  }
+}
+
+fn name_of(seat: Size) -> Text { game.rings.seat_name(seat).lower_ascii() }
+
 fn verdict() -> Text {
   moves = game.move_count.with_noun("move", "moves")
-  if game.move_count == game.par {
+  if game.was_helped {
+    "Found in {moves}, with help."
+  } else if game.move_count == game.par {
     "Found in {moves}, the fewest possible."
   } else {
     "Found in {moves}. It can be done in {game.par}."
@@ -93,6 +111,9 @@ pub view MoveBar() {
     </button>
     <button class="ghost" disabled={game.move_count == 0} on.click={game.start_over()}>
       "Start over"
+    </button>
+    <button disabled={game.is_solved} on.click={game.ask_for_hint()}>
+      <Icon name={icons.lightbulb}/>"Hint"
     </button>
   </div>
 }

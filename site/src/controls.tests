@@ -1,4 +1,4 @@
-import test_tabs { css, open_tab }
+import test_tabs { BrowserTab, css, open_tab }
 import ./helpers { SilentSpeaker, low_notes, moves_line, notes_of, prompt, solve_first_puzzle }
 import ./speaker { Speaker }
 
@@ -64,4 +64,54 @@ test "undo takes back a move or a fresh start, and drops the pick" {
   expect tab.is_visible("There it is.") and tab.is_disabled("Reverse")
   tab.click("Redo")
   expect low_notes(tab) == "5345455"
+}
+
+test "a hint to turn counts down, and a win with it earns no star" {
+  tab = open_tab("/")
+  tab.click("Hint")
+  expect prompt(tab) == "Turn the inner ring 4 steps counterclockwise."
+  for _ in 0..3 { tab.click("Turn the inner ring counterclockwise") }
+  expect prompt(tab) == "Turn the inner ring 1 step counterclockwise."
+  tab.click("Turn the inner ring counterclockwise")
+  expect prompt(tab) == "There it is. Found in 1 move, with help." and tab.is_disabled("Hint")
+  tab.click("Puzzles")
+  expect tab.is_visible("Little Lamb, found")
+}
+
+test "a hint goes when another move makes it stale" {
+  tab = open_tab("/?puzzle=3")
+  tab.click("Turn the outer ring clockwise")
+  tab.click("Hint")
+  expect tab.count(css(".is-hinted")) == 4
+  tab.click(each("Undo", "Start over", "Turn the outer ring clockwise"))
+  expect tab.count(css(".is-hinted")) == 0
+}
+
+// Does just what the hint's words say.
+fn follow_hint(tab: BrowserTab) {
+  tab.click("Hint")
+  advice = prompt(tab).replace(".", "")
+  glowing = tab.count(css(".is-hinted"))
+  match advice.words().list() {
+    ["Turn", _, ring, _, steps, _, direction] => {
+      for _ in 0..(steps.to_int() else 0) { tab.click("Turn the {ring} ring {direction}") }
+    }
+    ["Reverse", _, _, _, ring, _, number] if glowing == 1 => {
+      name = "{if ring == "outer" { "Outer" } else { "Inner" }} fragment {number}"
+      expect (tab.attribute(name, "class") else "").contains("is-hinted")
+      for _ in 0..2 { tab.press_in(name, "enter") }
+    }
+    ["Trade", _, _, _, "outer", _, outer, _, "inner", _, inner] if glowing == 2 => {
+      tab.press_in("Outer fragment {outer}", "enter")
+      tab.press_in("Inner fragment {inner}", "enter")
+    }
+    else => panic("a strange hint: {advice}")
+  }
+}
+
+test "following the hints solves a puzzle in par" {
+  (number, par) = each((3, 1), (5, 2), (10, 4), (12, 6))
+  tab = open_tab("/?puzzle={number}")
+  for _ in 0..par { follow_hint(tab) }
+  expect tab.is_visible("There it is.") and moves_line(tab).ends_with("· par {par}")
 }

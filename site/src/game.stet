@@ -23,6 +23,9 @@ pub var picked: Size? = none
 // The move that a drag would make. It's seen and heard, but doesn't count until it's let go.
 pub var trial: Move? = none
 
+pub var hint: Move? = none
+pub var was_helped = false
+
 pub live tune = @song.puzzle.tune
 
 pub live par =
@@ -46,6 +49,8 @@ pub fn open(chosen: Number) {
   @song = composer.song(chosen)
   @attempt = Attempt(@song.puzzle.start)
   @history.clear()
+  @hint = none
+  @was_helped = false
   put_down()
   router.replace("?puzzle={chosen}")
 }
@@ -55,12 +60,35 @@ pub fn open_next() { open(Number.of(@number + 1) else 1) }
 pub fn play(move: Move) {
   @history.change(edit @attempt, it => it.play(move))
   put_down()
+  @hint = if @is_solved { none } else { hint_after(move) }
   if @is_solved { record_win() }
+}
+
+pub fn ask_for_hint() {
+  @hint = solver.shortest_route(@settled_rings, @tune)?.first()
+  @was_helped = true
+  put_down()
+}
+
+// A hint to turn counts down as the ring is turned. Any other move uses the hint up.
+fn hint_after(move: Move) -> Move? {
+  (:turn(player, wanted), :turn(turned, steps)) = (try @hint, move) else return none
+  if turned != player or (wanted - steps) % @rings.beats() == 0 { return none }
+  :turn(player, wanted - steps)
+}
+
+pub fn is_hinted(seat: Size) -> Bool {
+  match @hint {
+    none => false
+    some(:turn(player, _)) => @rings.player_at(seat) == player
+    some(:reverse(hinted)) => seat == hinted
+    some(:trade(a, b)) => seat == a or seat == b
+  }
 }
 
 fn record_win() {
   solved = @number
-  earned: Medal = if @move_count == @par { :perfect } else { :found }
+  earned: Medal = if @move_count == @par and not @was_helped { :perfect } else { :found }
   @progress.change(it => it.award(solved, earned))
 }
 
@@ -90,16 +118,19 @@ pub fn reverse_picked() {
 
 pub fn undo_move() {
   @history.undo(edit @attempt)
+  @hint = none
   put_down()
 }
 
 pub fn redo_move() {
   @history.redo(edit @attempt)
+  @hint = none
   put_down()
 }
 
 pub fn start_over() {
   start = @song.puzzle.start
   @history.change(edit @attempt, it => it = Attempt(start))
+  @hint = none
   put_down()
 }

@@ -31,7 +31,7 @@ pub view PuzzleList(on.close) {
       }
     </ol>
     <footer>
-      <p>"A star is for finding a tune in the fewest moves."</p>
+      <p>"A star is for finding a tune in the fewest moves, with no hint."</p>
       <button on.click={choose(songs.size + 1 + Random.below(9000))}>
         <Icon name={icons.sparkles}/>
         "Compose a new one"

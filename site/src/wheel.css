@@ -17,6 +17,7 @@
 
 .outline { fill: none; stroke: transparent; stroke-width: 3; stroke-linejoin: round; transition: stroke 0.15s }
 .is-offered .outline { stroke: var(--player); stroke-width: 2; stroke-dasharray: 7 7 }
+.is-hinted .outline { stroke: var(--gold); stroke-width: 4; stroke-dasharray: none; filter: drop-shadow(0 0 8px var(--gold)) }
 .fragment[aria-pressed="true"] .outline { stroke: var(--cream) }
 .fragment:focus-visible .outline { stroke: white; stroke-width: 5 }
 

@@ -65,6 +65,7 @@ view Piece(seat: Size) {
   <g
     class="fragment {player.name}"
     class.is-offered={game.picked is some(held) and game.rings.allows(:trade(held, seat))}
+    class.is-hinted={game.is_hinted(seat)}
     role="button"
     tabindex="0"
     aria-label={game.rings.seat_name(seat)}
