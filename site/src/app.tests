@@ -1,6 +1,7 @@
 import test_tabs { css, open_tab }
+import ./helpers { SilentSpeaker, low_notes, notes_of, solve_first_puzzle }
 
-with test_tabs
+with test_tabs, Speaker = SilentSpeaker {}
 
 test "the first puzzle shows its tune, both rings and the low notes that they make" {
   tab = open_tab("/")
@@ -14,4 +15,14 @@ test "the first puzzle shows its tune, both rings and the low notes that they ma
   expect tab.texts(css(".third-voice .missing")).join("") == "445"
   expect tab.texts(css(".roll .in-place")).join("") == "5355"
   expect tab.is_visible("4 of 7 notes in place")
+}
+
+test "playing by ear is remembered, and hides the written notes until the tune is found" {
+  tab = open_tab("/")
+  tab.click("By ear")
+  tab.reload()
+  expect tab.count(css("#wheel text, .roll, .note.low")) == 0 and tab.count(css(".note")) == 24
+  expect notes_of(tab, "Outer fragment 1") == "" and not tab.has_text(css("main"), "in place")
+  solve_first_puzzle(tab)
+  expect low_notes(tab) == "5434555" and tab.texts(css(".roll text")).join("") == "5434555"
 }

@@ -1,4 +1,4 @@
-import test_tabs { BrowserTab, css, open_tab }
+import test_tabs { BrowserTab, css, open_tab, wait }
 import ./helpers { SilentSpeaker, low_notes, moves_line, notes_of, prompt, solve_first_puzzle }
 import ./speaker { Speaker }
 
@@ -7,8 +7,10 @@ with test_tabs, Speaker = SilentSpeaker {}
 test "turning the inner ring back brings out the tune, in one move" {
   tab = open_tab("/")
   solve_first_puzzle(tab)
-  expect low_notes(tab) == "5434555" and tab.is_visible("7 of 7 notes in place")
+  expect low_notes(tab) == "5434555"
   expect prompt(tab) == "There it is. Found in 1 move, the fewest possible."
+  wait(6s)
+  expect tab.is_visible("7 of 7 notes in place")
 }
 
 test "the tune counts when it starts elsewhere in the loop" {

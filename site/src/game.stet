@@ -11,6 +11,7 @@ import ./rings { Move }
 import ./solver
 
 live progress = storage.slot("third-melody.progress", Progress())
+live by_ear = storage.slot("third-melody.by-ear", false)
 
 pub var number: Number = number_in_address() else @progress.value.first_unsolved()
 pub var song = composer.song(@number)
@@ -36,11 +37,17 @@ pub live rings = if @trial is some(move) { @settled_rings.after([move]) } else {
 pub live strokes = @rings.strokes()
 pub live likeness = Likeness(@strokes, @tune)
 pub live is_solved = music.produces(@settled_rings.strokes(), @tune)
+pub live is_by_ear = @by_ear.value
+
+// Playing by ear keeps every written note out of sight until the tune is found.
+pub live is_veiled = @is_by_ear and not @is_solved
 pub live move_count = @attempt.moves.size
 pub live can_undo = @history.can_undo()
 pub live can_redo = @history.can_redo()
 
 pub fn medal(puzzle_number: Int) -> Medal? { @progress.value.medal(puzzle_number) }
+
+pub fn set_by_ear(is_on: Bool) { @by_ear.set(is_on) }
 
 fn number_in_address() -> Number? { Number.of(try router.query("puzzle")?.to_int()) }
 

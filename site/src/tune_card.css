@@ -1,5 +1,6 @@
 .roll { display: block; width: 100% }
 .pulse { fill: var(--faint); opacity: 0.6 }
 .cursor { fill: var(--gold); opacity: 0.18 }
-.tally { display: flex; justify-content: space-between; gap: 8px }
+.veil { display: grid; place-items: center; aspect-ratio: 400 / 96; font: italic 1.05rem var(--font-heading); text-align: center }
+label { white-space: nowrap }
 .encore { color: var(--gold) }

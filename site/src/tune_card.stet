@@ -23,13 +23,29 @@ pub view TuneCard() {
         }
       </button>
     </header>
-    <Roll/>
-    <p class="tally">
-      <span>"{game.likeness.found_count()} of {game.likeness.note_count()} notes in place"</span>
-      if playback.is_encore {
-        <span class="encore">"A third player echoes them up high"</span>
-      }
-    </p>
+    if game.is_veiled {
+      <p class="veil">"No written notes. Hum the tune, and listen for it in the rings."</p>
+    } else {
+      <Roll/>
+    }
+    <footer>
+      <p class="tally">
+        if playback.is_encore {
+          <span class="encore">"A third player echoes the tune up high"</span>
+        } else if not game.is_veiled {
+          "{game.likeness.found_count()} of {game.likeness.note_count()} notes in place"
+        }
+      </p>
+      <label>
+        <input
+          type="checkbox"
+          role="switch"
+          checked={game.is_by_ear}
+          on.change={game.set_by_ear(checked)}
+        />
+        "By ear"
+      </label>
+    </footer>
   </section>
 }
 

@@ -23,7 +23,7 @@ pub view Wheel() {
           stroke-width={geometry.ring_width + 6.0}
         />
       }
-      <ThirdVoice/>
+      if not game.is_veiled { <ThirdVoice/> }
       for seat, fragment in game.rings.fragments { <Piece seat={seat}/> }
       <Playhead/>
     </svg>
@@ -69,7 +69,7 @@ view Piece(seat: Size) {
     role="button"
     tabindex="0"
     aria-label={game.rings.seat_name(seat)}
-    aria-description="Bars {notes}"
+    aria-description={if game.is_veiled { none } else { some("Bars {notes}") }}
     aria-pressed={game.picked == seat}
     on.pointerdown={hand.take_hold(seat, event)}
     on.click={hand.click(seat)}
@@ -99,12 +99,13 @@ view Piece(seat: Size) {
 
 // As on the instrument, a lower note has a longer bar.
 view Note(bar: Bar, pulse: Size, angle: F64, radius: F64) {
-  length = 78.0 - 4.2 * F64(bar)
-  width = if music.is_low(bar) { 34.0 } else { 26.0 }
+  is_low = music.is_low(bar) and not game.is_veiled
+  length = if game.is_veiled { 48.0 } else { 78.0 - 4.2 * F64(bar) }
+  width = if is_low { 34.0 } else { 26.0 }
 
   <g
     class="note"
-    class.low={music.is_low(bar)}
+    class.low={is_low}
     class.is-struck={playback.is_struck(pulse)}
     transform="translate({polar(angle, radius).text()})"
   >
@@ -116,6 +117,6 @@ view Note(bar: Bar, pulse: Size, angle: F64, radius: F64) {
       rx="7"
       transform="rotate({angle.to_fixed(1)})"
     />
-    <text>"{bar}"</text>
+    if not game.is_veiled { <text>"{bar}"</text> }
   </g>
 }
