@@ -96,6 +96,7 @@ pub view MoveBar() {
     <button
       class="icon ghost"
       aria-label="Undo"
+      data-tip="Undo"
       disabled={not game.can_undo}
       on.click={game.undo_move()}
     >
@@ -104,6 +105,7 @@ pub view MoveBar() {
     <button
       class="icon ghost"
       aria-label="Redo"
+      data-tip="Redo"
       disabled={not game.can_redo}
       on.click={game.redo_move()}
     >

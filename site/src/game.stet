@@ -72,6 +72,7 @@ pub fn play(move: Move) {
 }
 
 pub fn ask_for_hint() {
+  if @is_solved { return }
   @hint = solver.shortest_route(@settled_rings, @tune)?.first()
   @was_helped = true
   put_down()

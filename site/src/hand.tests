@@ -97,3 +97,13 @@ test "each bar comes to rest on its own pulse and ring" {
   expect tab.attribute(css(".note", text: "3"), "transform") == "translate(-54.9 204.8)"
   expect tab.is_focused("Outer fragment 2")
 }
+
+test "a key that moves the rings ends a drag" {
+  tab = open_tab("/")
+  drag_through(tab, winning_turn)
+  tab.press("w")
+  point(tab, 20.0, inner)
+  tab.pointer_up()
+  tab.click("Undo")
+  expect low_notes(tab) == "5345455" and tab.is_disabled("Undo")
+}

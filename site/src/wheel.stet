@@ -9,13 +9,7 @@ import ./third_voice { ThirdVoice }
 
 pub view Wheel() {
   <div class="wheel">
-    <svg
-      id="wheel"
-      viewBox="-360 -360 720 720"
-      role="group"
-      aria-label="The two rings"
-      on.keydown.escape={game.put_down()}
-    >
+    <svg id="wheel" viewBox="-360 -360 720 720" role="group" aria-label="The two rings">
       for player in Player.all {
         <circle
           class="track"

@@ -1,0 +1,40 @@
+// The dialog that explains the game, and where its music comes from.
+import icons { Icon }
+import widgets/dialog
+import widgets/shortcuts
+import ./keys
+
+pub view Help(on.close) {
+  <dialog.Dialog class="help" aria-label="How to play" on.close={on.close()}>
+    <header>
+      <h2>"How to play"</h2>
+      <button class="icon ghost" aria-label="Close" on.click={on.close()}>
+        <Icon name={icons.x}/>
+      </button>
+    </header>
+    <p>
+      "Two players share a xylophone, and strike in turn. Each ring is one player’s part. The gold "
+      "notes are those below the marked bar, and at full speed your ear joins them into a melody. "
+      "Make that melody the tune you’re given, in the same rhythm. It may start anywhere in the loop."
+    </p>
+    <ul>
+      <li>
+        <strong>"Turn"</strong>" a ring by dragging it round. However far it goes, that’s one move."
+      </li>
+      <li><strong>"Reverse"</strong>" a fragment by pressing it twice."</li>
+      <li>
+        <strong>"Trade"</strong>
+        " by dragging a fragment to the other ring, or by pressing one in each."
+      </li>
+    </ul>
+    <p>
+      "The middle of the wheel shows the melody that you’re making. A dashed circle is a note that the "
+      "tune still needs. Par is the fewest moves that will do. With headphones, Slow puts a player on each side."
+    </p>
+    <div class="wide-only"><shortcuts.Sheet commands={keys.commands}/></div>
+    <p class="source">
+      "The idea comes from the amadinda, the log xylophone of Buganda, in Uganda, whose composers have "
+      "long hidden songs this way. The tunes and the tuning here aren’t theirs."
+    </p>
+  </dialog.Dialog>
+}
