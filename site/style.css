@@ -4,6 +4,7 @@
 
 :root {
   --radius: 10px;
+  --font-size: 15px;
   --font-heading: "Iowan Old Style", "Palatino Linotype", Palatino, Georgia, "Liberation Serif", serif;
   --night: #17110e;
   --panel: #221a15;
@@ -20,7 +21,7 @@ body {
 }
 
 h1, h2, h3 { font-family: var(--font-heading); letter-spacing: 0 }
-.page :is(h1, h2, h3, p) { margin-block: 0 }
+.page :is(h1, h2, h3), :is(.masthead, main) p { margin-block: 0 }
 
 /* Whatever belongs to one player takes their colors from here. */
 .outer { --player: #ee8a62; --player-deep: #5b2a1b }
@@ -38,7 +39,7 @@ dialog h2 { font-size: 1.5rem; font-weight: 500 }
 
 /* The layout */
 
-.page { max-width: 1280px; margin-inline: auto; padding: 12px 28px; background: none; color: inherit }
+.page { max-width: 1440px; margin-inline: auto; padding: 12px 28px; background: none; color: inherit }
 
 .masthead { display: flex; align-items: center; gap: 18px; min-height: 44px }
 .masthead h1 { font-size: 1.6rem; font-weight: 500; white-space: nowrap }
@@ -47,32 +48,35 @@ dialog h2 { font-size: 1.5rem; font-weight: 500 }
 
 main {
   display: grid;
-  grid-template-columns: minmax(0, 1fr) 430px;
+  grid-template-columns: minmax(0, 1fr) clamp(390px, 32vw, 500px);
   grid-template-rows: 1fr auto auto 1fr;
   gap: 12px 36px;
   min-height: calc(100dvh - 68px);
 }
 
 main > * { grid-column: 2 }
-.stage { grid-area: 1 / 1 / -1; display: grid; align-content: center; justify-items: center; gap: 10px }
+.stage { grid-area: 1 / 1 / -1; display: grid; grid-template-columns: minmax(0, 1fr); align-content: center; justify-items: center; gap: 10px }
 
 .intro { align-self: end }
 .move-bar { grid-row: 4 }
 .intro h2 { font-size: 2rem; font-weight: 500; line-height: 1.2 }
 .intro small { margin-inline-end: 4px; color: var(--gold); font-size: 0.55em; font-style: italic }
-.intro > p { color: var(--faint) }
+.intro > p { min-height: 3em; color: var(--faint) }
 
 .panel { display: grid; gap: 8px; padding: 12px 16px; border: 1px solid var(--edge); border-radius: 16px; background: var(--panel) }
-.panel > :is(header, footer) { display: flex; align-items: center; justify-content: space-between; gap: 10px }
+.panel > :is(header, footer) { display: flex; align-items: center; justify-content: space-between; gap: 6px 10px; flex-wrap: wrap }
 .panel h3 { font-size: 1.15rem; font-weight: 500 }
 .panel > :is(p, footer) { color: var(--faint); font-size: 0.875rem }
 
 @media (max-width: 900px) {
+  :root { --font-size: 14px }
   .page { padding: 8px 12px 24px }
+  .panel { padding-inline: 12px }
   .masthead { gap: 6px }
   .masthead h1 { font-size: 1.25rem }
   .masthead p { display: none }
   main { display: flex; flex-direction: column; max-width: 620px; margin-inline: auto }
+  .masthead { margin-bottom: 8px }
   .intro { align-self: auto }
   .intro h2 { font-size: 1.6rem }
 }
@@ -80,7 +84,7 @@ main > * { grid-column: 2 }
 /* Written notes look the same in the tune's card and in the middle of the wheel. */
 
 .stave { fill: none; stroke: var(--edge); stroke-width: 1 }
-.heard text, .missing text { font-size: 13px }
+.heard text, .missing text { font-size: 14px }
 .heard circle { fill: var(--player-deep); stroke: var(--player); stroke-width: 1.5 }
 .heard text { fill: var(--cream) }
 .in-place circle { fill: var(--gold); stroke: var(--gold) }

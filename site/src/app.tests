@@ -26,3 +26,21 @@ test "playing by ear is remembered, and hides the written notes until the tune i
   solve_first_puzzle(tab)
   expect low_notes(tab) == "5434555" and tab.texts(css(".roll text")).join("") == "5434555"
 }
+
+test "the page fits a small phone, and a laptop shows the whole game without scrolling" {
+  tab = open_tab("/?puzzle=12")
+  tab.resize(each(340, 390, 920), 700)
+  expect not tab.overflows_horizontally(css("html"))
+  tab.resize(1280, 720)
+  for part in [".prompt", ".move-bar"] {
+    box = tab.bounding_box(css(part))
+    expect box.y + box.height <= 720.0
+  }
+}
+
+test "nothing that's done at random breaks the page" {
+  set_time_limit(5m)
+  tab = open_tab("/?puzzle={each(1, 9)}")
+  tab.set_frame_rate(10)
+  tab.run_random_steps(60)
+}

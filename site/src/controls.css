@@ -2,7 +2,7 @@
 .ring-controls button { min-height: 40px; border-radius: 99px }
 
 .turner { display: flex; align-items: center; border-radius: 99px; background: var(--player-deep); font-weight: 600 }
-.turner button { width: 42px; color: var(--player) }
+.turner button { width: clamp(32px, 10vw, 42px); min-width: 0; color: var(--player) }
 
 .prompt {
   display: flex;
@@ -13,11 +13,12 @@
   min-height: 44px;
   color: var(--faint);
   text-align: center;
+  text-wrap: balance;
 }
 
 .advice { color: var(--gold) }
 .prompt.solved { color: var(--cream) }
-.prompt strong { color: var(--gold); font: italic 500 1.35rem var(--font-heading) }
+.prompt strong { margin-inline-end: 6px; color: var(--gold); font: italic 500 1.35rem var(--font-heading) }
 
-.move-bar { display: flex; align-items: center; align-self: start; gap: 2px }
+.move-bar { display: flex; align-items: center; align-self: start; width: 100%; gap: 2px }
 .move-bar p { margin-inline-end: auto; color: var(--faint); white-space: nowrap }

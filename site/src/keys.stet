@@ -20,10 +20,10 @@ pub const commands: List<Command<Action>> = [
   Command { id: :tune, label: "Hear the tune", keys: "t" },
   Command { id: :speed, label: "Slow or full speed", keys: "f" },
   Command { id: :hint, label: "Hint", keys: "h" },
-  Command { id: :turn(:outer, -1), label: "Outer ring back", keys: "q" },
-  Command { id: :turn(:outer, 1), label: "Outer ring on", keys: "w" },
-  Command { id: :turn(:inner, -1), label: "Inner ring back", keys: "a" },
-  Command { id: :turn(:inner, 1), label: "Inner ring on", keys: "s" },
+  Command { id: :turn(:outer, -1), label: "Outer ring counterclockwise", keys: "q" },
+  Command { id: :turn(:outer, 1), label: "Outer ring clockwise", keys: "w" },
+  Command { id: :turn(:inner, -1), label: "Inner ring counterclockwise", keys: "a" },
+  Command { id: :turn(:inner, 1), label: "Inner ring clockwise", keys: "s" },
   Command { id: :reverse, label: "Reverse the fragment", keys: "r" },
   Command { id: :put_down, label: "Put the fragment down", keys: "escape" },
   Command { id: :undo, label: "Undo", keys: "mod+z" },

@@ -34,7 +34,7 @@ test "keys reverse the picked fragment, and choose what's heard" {
 test "keys leave the rings alone while the help is open" {
   tab = open_tab("/")
   tab.click("How to play")
-  expect tab.is_visible("Inner ring back")
+  expect tab.is_visible("Inner ring clockwise")
   tab.press("a")
   tab.press("escape")
   expect tab.count(css("dialog")) == 0 and low_notes(tab) == "5345455"

@@ -1,8 +1,9 @@
 .puzzles { width: min(680px, 100% - 24px); max-width: none }
 
+header h2 { flex: none }
 header, footer { display: flex; align-items: center; gap: 8px 14px }
 footer { flex-wrap: wrap }
-p { flex: 1 1 auto; color: var(--faint) }
+p { flex: 1 1 auto; margin: 0; color: var(--faint) }
 
 ol { display: grid; grid-template-columns: repeat(auto-fill, minmax(min(130px, 28%), 1fr)); gap: 8px; margin: 0; padding: 0; list-style: none }
 

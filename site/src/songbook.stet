@@ -16,7 +16,7 @@ const brushing: List<Bar> = [10, 11, 9, 6, 10, 9, 11, 10]
 pub const songs: List<Song> = [
   Song {
     title: "Little Lamb",
-    tip: "You may know this one. Turn either ring until its low notes fall between the other’s.",
+    tip: "Each ring is one player. Hear the tune, then turn a ring until their gold notes play it together.",
     puzzle: written("5..4..3..4..5..5..5.....", rocking, 3, [:turn(:inner, 4)]),
   },
   Song {

@@ -7,7 +7,12 @@ import ./playback
 pub view ThirdVoice() {
   likeness = game.likeness
 
-  <g class="third-voice" class.is-slow={playback.is_slow} aria-hidden="true">
+  <g
+    class="third-voice"
+    class.is-slow={playback.is_slow}
+    class.is-solved={game.is_solved}
+    aria-hidden="true"
+  >
     for bar in 1..music.marked_bar { <circle class="stave" r={geometry.melody_radius(bar)}/> }
     <path class="line" d={geometry.melody_line(likeness.heard)}/>
     for pulse, note in likeness.wanted key pulse {
@@ -31,6 +36,7 @@ pub view ThirdVoice() {
         <text>"{bar}"</text>
       </g>
     }
+    if game.is_solved { <circle class="ripple" r="150"/> }
   </g>
 }
 

@@ -31,7 +31,7 @@ pub view TuneCard() {
     <footer>
       <p class="tally">
         if playback.is_encore {
-          <span class="encore">"A third player echoes the tune up high"</span>
+          <span class="encore">"A third player joins in"</span>
         } else if not game.is_veiled {
           "{game.likeness.found_count()} of {game.likeness.note_count()} notes in place"
         }

@@ -1,5 +1,21 @@
-.wheel { position: relative; width: min(100%, max(100dvh - 190px, 420px)) }
+.wheel { position: relative; width: min(100%, max(100dvh - 196px, 420px)) }
 #wheel { display: block; width: 100%; overflow: visible; touch-action: none; -webkit-tap-highlight-color: transparent }
+
+/* Once the tune is found, the rings step back and the wheel glows. */
+.wheel::before {
+  content: "";
+  position: absolute;
+  inset: 2%;
+  border-radius: 50%;
+  box-shadow: 0 0 70px 6px rgb(255 190 80 / 0.4), 0 0 0 2px var(--gold);
+  opacity: 0;
+  transition: opacity 1.2s;
+  pointer-events: none;
+}
+
+.is-solved::before { opacity: 1 }
+.note { transition: opacity 1.2s }
+.is-solved .note:not(.low) { opacity: 0.5 }
 
 .track { fill: none; stroke: #0f0b09 }
 
@@ -31,8 +47,6 @@
 .hub {
   position: absolute;
   inset: 42.5%;
-  display: grid;
-  place-items: center;
   width: 15%;
   height: 15%;
   padding: 0;
@@ -43,4 +57,4 @@
 }
 
 .hub:hover { background: var(--edge) }
-.hub-icon { width: 38%; height: 38%; fill: currentColor }
+.hub-icon { position: absolute; inset: 30%; margin: 0; width: 40%; height: 40%; fill: currentColor }

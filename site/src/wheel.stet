@@ -8,7 +8,7 @@ import ./playback
 import ./third_voice { ThirdVoice }
 
 pub view Wheel() {
-  <div class="wheel">
+  <div class="wheel" class.is-solved={game.is_solved}>
     <svg id="wheel" viewBox="-360 -360 720 720" role="group" aria-label="The two rings">
       for player in Player.all {
         <circle
