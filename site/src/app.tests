@@ -1,4 +1,4 @@
-import test_tabs { css, open_tab }
+import test_tabs { css, open_tab, wait }
 import ./helpers { SilentSpeaker, low_notes, notes_of, solve_first_puzzle }
 
 with test_tabs, Speaker = SilentSpeaker {}
@@ -43,4 +43,36 @@ test "nothing that's done at random breaks the page" {
   tab = open_tab("/?puzzle={each(1, 9)}")
   tab.set_frame_rate(10)
   tab.run_random_steps(60)
+}
+
+test "written notes are placed by their pulse and their bar" {
+  tab = open_tab("/?puzzle=2")
+
+  // The tune's only 1 is on pulse 12 of 18, which is at 240 degrees, on the lowest line.
+  expect tab.attribute(css(".roll g", text: "1"), "transform") == "translate(277.4 72)"
+  expect tab.attribute(css(".third-voice .heard", text: "1"), "transform")
+    == "translate(-75.3 43.5)"
+  expect (tab.attribute(css(".line"), "d") else "").contains("L -75.3 43.5 L")
+
+  // The reversed fragment has put the 4 of pulse 6 on pulse 10.
+  expect tab.attribute(css(".third-voice .missing"), "transform") == "translate(114.3 66.0)"
+  expect tab.attribute(css(".heard:not(.in-place)"), "transform") == "translate(-45.1 124.0)"
+}
+
+test "the written tune lights the right notes when it starts partway round the loop" {
+  tab = open_tab("/")
+  for _ in 0..2 { tab.click("Turn the outer ring clockwise") }
+  expect tab.texts(css(".roll .in-place")).join("") == "5355"
+  expect tab.texts(css(".roll .missing")).join("") == "445"
+}
+
+test "the playhead points at the pulse that's sounding, and the cursor follows the tune" {
+  tab = open_tab("/")
+  tab.click("Slow")
+  tab.click("Play the rings")
+  wait(200ms + 380ms * 6)
+  expect (tab.attribute(css(".playhead"), "style") else "").contains(" 90deg")
+  tab.click("Hear the tune")
+  wait(200ms + 380ms * 23)
+  expect tab.attribute(css(".cursor"), "x") == "376" and tab.count(css(".playhead")) == 0
 }

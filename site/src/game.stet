@@ -59,7 +59,12 @@ pub fn open(chosen: Number) {
   @hint = none
   @was_helped = false
   put_down()
-  router.replace("?puzzle={chosen}")
+}
+
+task keep_number_in_address {
+  restart on @number
+
+  router.replace("?puzzle={@number}")
 }
 
 pub fn open_next() { open(Number.of(@number + 1) else 1) }

@@ -58,6 +58,14 @@ test "a composed puzzle's address gives someone else the same puzzle" {
   expect heading(friend) == heading(tab) and friend.texts(css(".note")) == tab.texts(css(".note"))
 }
 
+test "someone who has finished the songbook comes back to a composed puzzle, with its address" {
+  medals = List.filled_by(12, index => "[{index + 1}, \"found\"]").join(", ")
+  tab = open_blank_tab()
+  tab.store(:local, "third-melody.progress", "\{\"medals\": [{medals}]}")
+  tab.visit("/")
+  expect heading(tab).starts_with("No. 13 ") and tab.address() == "/?puzzle=13"
+}
+
 test "a bad address or damaged storage gives the first puzzle" {
   tab = open_blank_tab()
   tab.store(:local, "third-melody.progress", "[nonsense")
