@@ -11,6 +11,7 @@ test "the first puzzle shows its tune, both rings and the low notes that they ma
 
   // The inner player is eight pulses late, so their 4, 4 and 5 fall on pulses 11, 17 and 23.
   expect tab.texts(css(".third-voice .heard")).join("") == "5345455"
+  expect tab.texts(css(".third-voice .heard.inner")).join("") == "445"
   expect tab.texts(css(".third-voice .in-place")).join("") == "5355"
   expect tab.texts(css(".third-voice .missing")).join("") == "445"
   expect tab.texts(css(".roll .in-place")).join("") == "5355"

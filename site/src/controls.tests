@@ -43,6 +43,8 @@ test "a press on the other ring trades, and one on the same ring only changes th
   tab.click("Inner fragment 1")
   expect notes_of(tab, "Outer fragment 2") == "9 4 11"
   expect notes_of(tab, "Inner fragment 1") == "3 11 10"
+  tab.click("Inner fragment 2")
+  expect prompt(tab) == "Press it again to reverse it, or press an outer fragment to trade."
 }
 
 test "the keyboard picks a fragment up, puts it down and reverses it" {

@@ -77,3 +77,34 @@ test "no song opens solved" {
   tab = open_tab("/?puzzle={each(1..=12)}")
   expect tab.is_visible(css(".prompt")) and not tab.is_visible("There it is.")
 }
+
+test "a hint, and having had help, stay with the puzzle that they were for" {
+  tab = open_tab("/?puzzle=3")
+  tab.click("Hint")
+  tab.click("Puzzles")
+  tab.click("Little Lamb")
+  expect tab.count(css(".is-hinted")) == 0
+  solve_first_puzzle(tab)
+  expect tab.has_text(css(".prompt"), "the fewest possible")
+}
+
+test "a puzzle that's chosen during another's tune plays its own from the top" {
+  tab = open_tab("/")
+  tab.click("Hear the tune")
+  wait(1s)
+  tab.click("Puzzles")
+  before = Speaker.play.calls.size
+  tab.click("Westminster")
+  wait(1200ms)
+  expect Speaker.play.calls[before..].map(call => Int(call.args.tone.bar)) == [5, 3, 4, 1]
+}
+
+test "someone who has paused isn't startled by the next puzzle" {
+  tab = open_tab("/")
+  for _ in 0..2 { tab.press("p") }
+  before = Speaker.play.calls.size
+  solve_first_puzzle(tab)
+  tab.click("Next puzzle")
+  wait(1s)
+  expect Speaker.play.calls.size == before
+}
