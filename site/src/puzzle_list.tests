@@ -1,5 +1,5 @@
 import test_tabs { css, open_blank_tab, open_tab, wait }
-import ./helpers { SilentSpeaker, heading, moves_line, solve_first_puzzle }
+import ./helpers { SilentSpeaker, heading, low_notes, moves_line, notes_of, solve_first_puzzle }
 import ./speaker { Speaker }
 
 with test_tabs, Speaker = SilentSpeaker {}
@@ -56,6 +56,13 @@ test "a composed puzzle's address gives someone else the same puzzle" {
   friend = open_tab(tab.address(), browser: "friend")
   expect friend.has_text(css(".intro"), "The page composed this one.")
   expect heading(friend) == heading(tab) and friend.texts(css(".note")) == tab.texts(css(".note"))
+}
+
+test "an address that was shared opens the puzzle that it always has" {
+  tab = open_tab("/?puzzle=500")
+  expect heading(tab) == "No. 500 Swallows on the Hill"
+  expect tab.texts(css(".roll text")).join("") == "123245312323"
+  expect low_notes(tab) == "122451323233" and notes_of(tab, "Outer fragment 1") == "1 2 12 9"
 }
 
 test "someone who has finished the songbook comes back to a composed puzzle, with its address" {
