@@ -1,6 +1,6 @@
 import test_tabs { BrowserTab, css, open_blank_tab, open_tab, wait }
 import ./geometry { polar }
-import ./helpers { SilentSpeaker, low_notes, moves_line, notes_of }
+import ./helpers { SilentSpeaker, low_notes, moves_line, notes_of, saved_wins }
 import ./speaker { Speaker }
 
 with test_tabs, Speaker = SilentSpeaker {}
@@ -25,9 +25,10 @@ test "a dragged ring is heard as it turns, and wins only when it's let go" {
   tab = open_tab("/")
   drag_through(tab, winning_turn)
   expect low_notes(tab) == "5434555" and tab.is_visible("Pause the rings")
-  expect not tab.is_visible("There it is.")
+  expect not tab.is_visible("There it is.") and saved_wins(tab) is none
   tab.pointer_up()
   expect tab.is_visible("There it is.") and moves_line(tab) == "1 move · par 1"
+  expect saved_wins(tab) == `{"medals":[[1,"perfect"]]}`
   expect tab.is_disabled("Reverse")
 }
 

@@ -1,4 +1,5 @@
 import test_tabs { BrowserTab, css }
+import ./rings { Move }
 import ./score { Tone }
 import ./speaker { Speaker }
 
@@ -17,6 +18,31 @@ pub fn moves_line(tab: BrowserTab) -> Text { tab.texts(css(".move-bar p")).join(
 pub fn solve_first_puzzle(tab: BrowserTab) {
   for _ in 0..4 { tab.click("Turn the inner ring counterclockwise") }
 }
+
+// What the page calls the fragment in a seat.
+pub fn fragment_in(seat: Size, per_ring: Size) -> Text {
+  if seat < per_ring {
+    "Outer fragment {seat + 1}"
+  } else {
+    "Inner fragment {seat - per_ring + 1}"
+  }
+}
+
+// Makes a move from the keyboard.
+pub fn make_move(tab: BrowserTab, move: Move) {
+  per_ring = tab.count(css(".fragment.outer"))
+  match move {
+    :turn(player, steps) => {
+      direction = if steps > 0 { "clockwise" } else { "counterclockwise" }
+      for _ in 0..steps.abs() { tab.press_in("Turn the {player.name} ring {direction}", "enter") }
+    }
+    :reverse(seat) => for _ in 0..2 { tab.press_in(fragment_in(seat, per_ring), "enter") }
+    :trade(a, b) => for seat in [a, b] { tab.press_in(fragment_in(seat, per_ring), "enter") }
+  }
+}
+
+// The wins, as the browser has them.
+pub fn saved_wins(tab: BrowserTab) -> Text? { tab.stored(:local, "third-melody.progress") }
 
 pub data SilentSpeaker {}
 

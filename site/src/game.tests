@@ -1,0 +1,67 @@
+import test_tabs { open_blank_tab, open_tab }
+import ./helpers { SilentSpeaker, heading, make_move, saved_wins, solve_first_puzzle }
+import ./speaker { Speaker }
+
+with test_tabs, Speaker = SilentSpeaker {}
+
+fn shortest_route_of(chosen: Number) -> List<Move> {
+  given = composer.song(chosen).puzzle
+  solver.shortest_route(given.start, given.tune) else panic("there's no route")
+}
+
+test "a win in par is saved with a star, whether its puzzle is written or composed" {
+  chosen = each(1, 12, 13, 500, 99_999)
+  tab = open_tab("/?puzzle={chosen}")
+  for move in shortest_route_of(chosen) {
+    expect saved_wins(tab) is none
+    make_move(tab, move)
+  }
+
+  expect saved_wins(tab) == "\{\"medals\":[[{chosen},\"perfect\"]]}"
+}
+
+test "a win on a composed puzzle is still there on the next visit" {
+  tab = open_blank_tab()
+  medals = List.filled_by(12, index => "[{index + 1}, \"found\"]").join(", ")
+  tab.store(:local, "third-melody.progress", "\{\"medals\": [{medals}]}")
+  tab.visit("/")
+  for move in shortest_route_of(13) { make_move(tab, move) }
+
+  tab.visit("/")
+  expect heading(tab) == "No. 14 Weavers after Rain"
+}
+
+test "a win in one move over par earns no star, until it's done again in par" {
+  tab = open_tab("/")
+  make_move(tab, :turn(:inner, 1))
+  make_move(tab, :turn(:outer, 5))
+  expect saved_wins(tab) == `{"medals":[[1,"found"]]}`
+  tab.click("Start over")
+  solve_first_puzzle(tab)
+  expect saved_wins(tab) == `{"medals":[[1,"perfect"]]}`
+}
+
+test "undoing or starting over doesn't make up for a hint" {
+  tab = open_tab("/")
+  make_move(tab, :reverse(0))
+  tab.click("Hint")
+  tab.click(each("Undo", "Start over"))
+  solve_first_puzzle(tab)
+  expect saved_wins(tab) == `{"medals":[[1,"found"]]}`
+}
+
+test "the next puzzle follows on past the songbook, and comes round after the last number" {
+  (chosen, next) = each((12, "No. 13 Egrets by the Shore"), (99_999, "No. 1 Little Lamb"))
+  tab = open_tab("/?puzzle={chosen}")
+  for move in shortest_route_of(chosen) { make_move(tab, move) }
+
+  tab.click("Next puzzle")
+  expect heading(tab) == next
+}
+
+test "a win still shows when the browser has no room to save it" {
+  tab = open_tab("/")
+  tab.set_storage_full(true)
+  solve_first_puzzle(tab)
+  expect tab.is_visible("There it is.")
+}
