@@ -21,11 +21,7 @@ pub fn solve_first_puzzle(tab: BrowserTab) {
 
 // What the page calls the fragment in a seat.
 pub fn fragment_in(seat: Size, per_ring: Size) -> Text {
-  if seat < per_ring {
-    "Outer fragment {seat + 1}"
-  } else {
-    "Inner fragment {seat - per_ring + 1}"
-  }
+  if seat < per_ring { "Outer fragment {seat + 1}" } else { "Inner fragment {seat - per_ring + 1}" }
 }
 
 // Makes a move from the keyboard.
@@ -34,7 +30,9 @@ pub fn make_move(tab: BrowserTab, move: Move) {
   match move {
     :turn(player, steps) => {
       direction = if steps > 0 { "clockwise" } else { "counterclockwise" }
-      for _ in 0..steps.abs() { tab.press_in("Turn the {player.name} ring {direction}", "enter") }
+      for _ in 0..steps.abs() {
+        tab.press_in("Turn the {player.name} ring {direction}", "enter")
+      }
     }
     :reverse(seat) => for _ in 0..2 { tab.press_in(fragment_in(seat, per_ring), "enter") }
     :trade(a, b) => for seat in [a, b] { tab.press_in(fragment_in(seat, per_ring), "enter") }

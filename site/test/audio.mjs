@@ -1,0 +1,107 @@
+#!/usr/bin/env node
+// Listens to the built page. The page tests stop at the Speaker port, and these go on from there,
+// through Chromium's own Web Audio, to the samples that come out.
+import assert from "node:assert/strict"
+import { after, afterEach, beforeEach, test } from "node:test"
+import { launch } from "./chromium.mjs"
+import { installStudio } from "./studio.mjs"
+
+const browser = await launch()
+after(() => browser.close())
+
+let tab
+beforeEach(async () => { tab = await browser.open(installStudio) })
+afterEach(() => tab.close())
+
+const pitches = [220, 247, 294, 330, 370, 440, 494, 587, 659, 740, 880, 988]
+const firstLoop = "5 11 11 9 10 9 3 11 11 9 10 4 5 11 11 9 10 4 5 11 11 9 10 5"
+
+const wait = ms => tab.run(time => studio.wait(time), ms)
+const starts = () => tab.run(() => studio.starts())
+const sounds = () => tab.run(() => studio.sounds())
+const bars = heard => heard.map(sound => pitches.indexOf(sound.pitch) + 1).join(" ")
+const gaps = times => times.slice(1).map((time, index) => Math.round(time - times[index]))
+
+async function solveFirstPuzzle() {
+  for (let step = 0; step < 4; step++) await tab.click("Turn the inner ring counterclockwise")
+}
+
+test("each bar sounds its own pitch, as soon as it's struck", async () => {
+  for (let index = 0; index < 12; index++) {
+    await tab.run(at => {
+      const press = new KeyboardEvent("keydown", { key: "Enter", bubbles: true })
+      document.querySelectorAll(".xylophone .key")[at].dispatchEvent(press)
+    }, index)
+
+    await wait(210)
+  }
+
+  assert.deepEqual((await starts()).map(Math.round), pitches.map((_, index) => 210 * index))
+  const heard = await sounds()
+  assert.deepEqual(heard.map(sound => sound.pitch), pitches)
+  assert.deepEqual(heard.filter(sound => sound.level < 0.05), [])
+})
+
+test("at full speed the strokes come evenly, in the loop's order, from the middle", async () => {
+  await tab.click("Play the rings")
+  await wait(24 * 115 - 1)
+  assert.equal(Math.round((await starts())[0]), 80)
+  assert.deepEqual(gaps(await starts()), Array(23).fill(115))
+  const heard = await sounds()
+  assert.equal(bars(heard), firstLoop)
+  assert.deepEqual(heard.map(sound => sound.side), Array(24).fill("middle"))
+})
+
+test("the tune is heard on the low bars, in its own rhythm", async () => {
+  await tab.click("Hear the tune")
+  await wait(24 * 115 + 50)
+  assert.deepEqual(gaps(await starts()), [345, 345, 345, 345, 345, 345, 690])
+  assert.equal(bars(await sounds()), "5 4 3 4 5 5 5 5")
+})
+
+test("slow strokes come from the two sides in turn, and the inner mallet is softer", async () => {
+  await tab.click("Slow")
+  await tab.click("Play the rings")
+  await wait(4 * 380 - 1)
+  assert.deepEqual(gaps(await starts()), [380, 380, 380])
+  const heard = await sounds()
+  assert.equal(bars(heard), "5 11 11 9")
+  assert.deepEqual(heard.map(sound => sound.side), ["left", "right", "left", "right"])
+  assert.ok(heard[1].brightness < heard[2].brightness / 2)
+})
+
+test("after a win, a third player doubles each low note two octaves up", async () => {
+  await solveFirstPuzzle()
+  await wait(4 * 115 - 1)
+  assert.deepEqual(gaps(await starts()), [0, 115, 115, 115, 0])
+  assert.deepEqual((await sounds()).map(sound => sound.pitch), [1480, 370, 659, 880, 1319, 330])
+})
+
+test("three players together don't clip", async () => {
+  await solveFirstPuzzle()
+  await wait(6000)
+  const peak = await tab.run(() => studio.peak())
+  assert.ok(0.2 < peak && peak < 1, `the loudest sample is ${peak}`)
+})
+
+test("suspended audio saves up no strokes, and the next click brings it back", async () => {
+  await tab.click("Play the rings")
+  await wait(100)
+  await tab.run(() => studio.suspend())
+  await wait(3000)
+  assert.equal((await starts()).length, 1)
+  await tab.click("Full speed")
+  await wait(1000)
+  assert.deepEqual(gaps(await starts()).slice(1), Array(8).fill(115))
+})
+
+test("a browser with no Web Audio says so, and the puzzle can still be solved", async () => {
+  await tab.run(() => { delete window.AudioContext })
+  await solveFirstPuzzle()
+  await wait(1000)
+  const shown = await tab.run(() => {
+    return [...document.querySelectorAll("[role=alert], .prompt strong")].map(it => it.textContent)
+  })
+
+  assert.deepEqual(shown, ["There it is.", "This browser can’t make sound, but you can play by eye."])
+})

@@ -1,0 +1,97 @@
+// Serves the built site, and drives one Chromium by its DevTools protocol.
+import { spawn } from "node:child_process"
+import { once } from "node:events"
+import { mkdtemp, readFile, rm } from "node:fs/promises"
+import { createServer } from "node:http"
+import { tmpdir } from "node:os"
+import { extname, join } from "node:path"
+
+const types = { ".html": "text/html", ".js": "text/javascript", ".css": "text/css" }
+
+async function serve(folder) {
+  const server = createServer(async (request, response) => {
+    const { pathname } = new URL(request.url, "http://127.0.0.1")
+    const file = join(folder, pathname === "/" ? "index.html" : pathname)
+    const body = await readFile(file).catch(() => null)
+    response.writeHead(body ? 200 : 404, { "content-type": types[extname(file)] ?? "text/plain" })
+    response.end(body)
+  })
+
+  await once(server.listen(0, "127.0.0.1"), "listening")
+  return server.unref()
+}
+
+// Returns a function that sends one command, and waits for its result.
+function connect(chromium) {
+  const waiting = new Map()
+  let lastId = 0
+  let unread = ""
+  chromium.stdio[4].setEncoding("utf8").on("data", text => {
+    const messages = (unread + text).split("\0")
+    unread = messages.pop()
+    for (const message of messages.map(JSON.parse)) waiting.get(message.id)?.(message)
+  })
+
+  chromium.on("exit", () => {
+    for (const answer of waiting.values()) answer({ error: { message: "Chromium has gone" } })
+  })
+
+  return async (method, params, sessionId) => {
+    const id = ++lastId
+    chromium.stdio[3].write(JSON.stringify({ id, method, params, sessionId }) + "\0")
+    const { result, error } = await new Promise(resolve => waiting.set(id, resolve))
+    if (error) throw new Error(`${method}: ${error.message}`)
+    return result
+  }
+}
+
+// `prepare` runs in the page before its own scripts do.
+async function openTab(send, address, prepare) {
+  const { browserContextId } = await send("Target.createBrowserContext")
+  const { targetId } = await send("Target.createTarget", { url: "about:blank", browserContextId })
+  const { sessionId } = await send("Target.attachToTarget", { targetId, flatten: true })
+  await send("Page.enable", {}, sessionId)
+  await send("Page.addScriptToEvaluateOnNewDocument", { source: `(${prepare})()` }, sessionId)
+  await send("Page.navigate", { url: address }, sessionId)
+
+  // Calls a function in the page, as though the person had just clicked.
+  async function run(code, ...args) {
+    const expression = `(${code})(...${JSON.stringify(args)})`
+    const options = { expression, awaitPromise: true, returnByValue: true, userGesture: true }
+    const { result, exceptionDetails } = await send("Runtime.evaluate", options, sessionId)
+    if (exceptionDetails) throw new Error(exceptionDetails.exception.description)
+    return result.value
+  }
+
+  const click = label => run(name => {
+    const buttons = [...document.querySelectorAll("button")]
+    buttons.find(button => (button.ariaLabel ?? button.textContent) === name).click()
+  }, label)
+
+  const deadline = Date.now() + 60_000
+  while (await run(() => document.querySelector("#wheel") === null)) {
+    if (Date.now() > deadline) throw new Error("the page never drew its wheel")
+    await new Promise(resolve => setTimeout(resolve, 50))
+  }
+
+  return { run, click, close: () => send("Target.closeTarget", { targetId }) }
+}
+
+export async function launch() {
+  const server = await serve(process.env.SITE)
+  const profile = await mkdtemp(join(tmpdir(), "third-melody-"))
+  const flags = ["--headless", "--remote-debugging-pipe", `--user-data-dir=${profile}`]
+  if (process.env.STET_NO_BROWSER_SANDBOX === "1") flags.push("--no-sandbox")
+  const chromium = spawn(process.env.CHROME_PATH ?? process.env.CHROME ?? "chromium", flags, {
+    stdio: ["ignore", "ignore", "ignore", "pipe", "pipe"],
+  })
+
+  const send = connect(chromium)
+  return {
+    open: prepare => openTab(send, `http://127.0.0.1:${server.address().port}/`, prepare),
+    async close() {
+      if (chromium.kill()) await once(chromium, "exit")
+      await rm(profile, { recursive: true, force: true, maxRetries: 10 })
+    },
+  }
+}
