@@ -93,9 +93,11 @@ task perform {
   Speaker.wake()
   var due = 0, count = 0
   while @mode == :rings or count < tune_repeats * game.tune.size {
-    // After a stall the music goes on from where it was, and doesn't rush to catch up.
-    if due < Clock.monotonic_micros() { due = Clock.monotonic_micros() + 1000 * lead_time.ms() }
     await sleep_until(due - 1000 * lead_time.ms())
+
+    // After a stall the music goes on from where it was, and doesn't rush to catch up. This comes
+    // after the wait, since a stroke that was handed over late would land on top of the next.
+    if due <= Clock.monotonic_micros() { due = Clock.monotonic_micros() + 1000 * lead_time.ms() }
     beat = sound(count, due)
     await sleep_until(due)
     @sounding = beat

@@ -84,6 +84,17 @@ test("three players together don't clip", async () => {
   assert.ok(0.2 < peak && peak < 1, `the loudest sample is ${peak}`)
 })
 
+for (const stall of [100, 180, 220, 300, 5000]) {
+  test(`after the page is busy for ${stall} ms, no stroke is lost or crowds the next`, async () => {
+    await tab.click("Play the rings")
+    await wait(200)
+    await tab.run(time => studio.stallPage(time), stall)
+    await wait(1000)
+    assert.deepEqual(gaps(await starts()).filter(gap => gap < 115), [])
+    assert.equal(bars((await sounds()).slice(0, 9)), "5 11 11 9 10 9 3 11 11")
+  })
+}
+
 test("suspended audio saves up no strokes, and the next click brings it back", async () => {
   await tab.click("Play the rings")
   await wait(100)

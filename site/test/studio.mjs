@@ -88,6 +88,9 @@ export function installStudio() {
       }
     },
 
+    // Time passes while the page is too busy to run its timers.
+    stallPage: pass,
+
     suspend() { state = "suspended" },
 
     // When each sound starts, in milliseconds on the audio clock.
