@@ -1,5 +1,6 @@
 // Plays tones through Web Audio. Tests put a silent Speaker in this one's place.
 import browser
+import ./audio_clock { AudioClock, Reading }
 import ./music
 import ./score { Tone }
 import ./timbre
@@ -23,9 +24,7 @@ pub WebAudio is Speaker {
 data Instrument { context: AudioContext, bars: List<AudioBuffer>, room: GainNode }
 
 var instrument: Instrument? = none
-
-// The audio clock's time less the page's, in seconds.
-var clock_offset = 0.0
+var clock = AudioClock()
 
 pub var is_unavailable = false
 
@@ -77,9 +76,7 @@ fn buffer_of(context: AudioContext, channels: [List<F32>]) -> AudioBuffer {
 
 fn schedule(tone: Tone, at: Int) {
   Instrument { context, bars, room } = @instrument else return
-
-  // A stopped context would save up its notes, and play them all at once when it started.
-  if context.state != :running and at > Clock.monotonic_micros() { return }
+  start = audio_time(context, at) else return
   source =
     AudioBufferSourceNode(context, buffer: bars[tone.bar - 1], detune: 1200 * tone.octaves_up)
   mallet = BiquadFilterNode(context, type: :highshelf, frequency: 900, gain: -16.0 * tone.softness)
@@ -87,13 +84,16 @@ fn schedule(tone: Tone, at: Int) {
   source.connect(mallet)
   mallet.connect(side)
   side.connect(room)
-  source.start(audio_time(context, at))
+  source.start(start)
 }
 
-// The audio clock moves in jerks, so following it closely would make the pulse uneven. The offset
-// between the clocks is kept until they've really drifted apart.
-fn audio_time(context: AudioContext, at: Int) -> F64 {
-  offset = context.current_time - F64(Clock.monotonic_micros()) / 1e6
-  if (offset - @clock_offset).abs() > 0.05 { @clock_offset = offset }
-  max(F64(at) / 1e6 + @clock_offset, 0.0)
+// In seconds on the audio clock, or none if the tone should be skipped.
+fn audio_time(context: AudioContext, at: Int) -> F64? {
+  page = Clock.monotonic_micros()
+  if at <= page { return context.current_time }
+
+  // A stopped context would save up its notes, and play them all at once when it started.
+  if context.state != :running { return none }
+  audio = (context.current_time * 1e6).round().to_int() else panic("the audio's time is finite")
+  F64(try @clock.book(at, Reading { page, audio })) / 1e6
 }

@@ -95,6 +95,16 @@ for (const stall of [100, 180, 220, 300, 5000]) {
   })
 }
 
+test("the players don't strike together while the audio is held up, and go on after it", async () => {
+  await tab.click("Play the rings")
+  await wait(200)
+  await tab.run(() => studio.stallAudio(500))
+  await wait(2000)
+  const between = gaps(await starts())
+  assert.deepEqual(between.filter(gap => gap < 50), [])
+  assert.deepEqual(between.slice(-10), Array(10).fill(115))
+})
+
 test("suspended audio saves up no strokes, and the next click brings it back", async () => {
   await tab.click("Play the rings")
   await wait(100)

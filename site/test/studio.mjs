@@ -18,6 +18,7 @@ export function installStudio() {
   let context
   let audioMs = 0
   let state = "running"
+  let audioStall = 0
   window.AudioContext = class extends OfflineAudioContext {
     constructor() {
       super(2, longestRecording * rate, rate)
@@ -72,7 +73,8 @@ export function installStudio() {
 
   function pass(ms) {
     now += ms
-    if (state === "running") audioMs += ms
+    if (state === "running") audioMs += Math.max(ms - audioStall, 0)
+    audioStall = Math.max(audioStall - ms, 0)
   }
 
   window.studio = {
@@ -90,6 +92,9 @@ export function installStudio() {
 
     // Time passes while the page is too busy to run its timers.
     stallPage: pass,
+
+    // The audio clock stands still while it says that it's running, as when headphones wake up.
+    stallAudio(ms) { audioStall = ms },
 
     suspend() { state = "suspended" },
 

@@ -1,0 +1,31 @@
+// Books a stroke every 115 ms, 80 ms ahead, while the audio clock reads these times.
+fn starts(audio_times: [Int]) -> List<Int?> {
+  var clock = AudioClock(), found = List<Int?>()
+  for pulse, audio in audio_times {
+    page = 7000 + 115 * pulse
+    start = clock.book(1000 * (page + 80), Reading { page: 1000 * page, audio: 1000 * audio })
+    found.push(start.map(micros => micros / 1000))
+  }
+
+  found
+}
+
+test "the pulse stays even though the audio clock moves in jerks" {
+  expect starts([0, 90, 240, 300, 500]) == [80, 195, 310, 425, 540]
+}
+
+test "the offset is taken afresh once the clocks are over 50 ms apart, either way" {
+  expect starts([0, 165, 281, 396]) == [80, 195, 361, 476]
+  expect starts([0, 65, 179, 294]) == [80, 195, 259, 374]
+}
+
+test "strokes are skipped while the audio clock stands still, and then go on evenly" {
+  expect starts([0, 115, 115, 115, 120, 235, 350]) == [80, 195, none, none, none, 315, 430]
+}
+
+test "a doubled note starts with its stroke, and a new performance may begin just after one" {
+  var clock = AudioClock()
+  now = Reading { page: 9_000_000, audio: 0 }
+  expect clock.book(9_080_000, now) == 80_000 and clock.book(9_080_000, now) == 80_000
+  expect clock.book(9_090_000, Reading { page: 9_010_000, audio: 0 }) == 90_000
+}
