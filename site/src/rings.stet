@@ -5,7 +5,15 @@ import ./music { Bar, Player, Stroke }
 pub data Fragment { key id: Int, bars: List<Bar>, is_reversed: Bool = false }
 
 pub fn Fragment.notes(self) -> List<Bar> {
+  claim result.size == @bars.size and every at, bar in result { bar == @note(at) }
+
   if @is_reversed { @bars.reversed() } else { @bars }
+}
+
+spec fn Fragment.note(self, at: Int) -> Bar {
+  require 0 <= at < @bars.size
+
+  @bars[if @is_reversed { @bars.size - 1 - at } else { at }]
 }
 
 // A seat is a position in `Rings.fragments`. A turn of one step makes a part a note later.
@@ -21,10 +29,35 @@ pub type Rings {
   // Both musicians always have the same number of notes, so neither runs out before the other.
   claim @fragments.size >= 2 and @fragments.size % 2 == 0 and @fragment_size >= 1
   claim every fragment in @fragments { fragment.bars.size == @fragment_size }
+  claim 0 <= @outer_turn < @part_size() and 0 <= @inner_turn < @part_size()
+
+// These four say what an arrangement means, apart from the code that plays it.
+pub spec fn Rings.part_size(self) -> Int { @fragments.size / 2 * @fragment_size }
+
+spec fn Rings.owner(self, seat: Int) -> Player {
+  if seat < @fragments.size / 2 { :outer } else { :inner }
+}
+
+// A ring's fragments follow one another, and its turn makes them all that many beats later.
+spec fn Rings.beat_of(self, seat: Int, at: Int) -> Int {
+  match @owner(seat) {
+    :outer => (seat * @fragment_size + at + @outer_turn) % @part_size()
+    :inner => ((seat - @fragments.size / 2) * @fragment_size + at + @inner_turn) % @part_size()
+  }
+}
+
+// In each beat, the outer player strikes first.
+spec fn Rings.pulse_of(self, seat: Int, at: Int) -> Int {
+  2 * @beat_of(seat, at) + if @owner(seat) == :outer { 0 } else { 1 }
+}
 
 // Deals a loop's notes to the two players in turn, and cuts each part into fragments.
 pub fn Rings.cut(pulses: [Bar], fragment_size: Size) -> Rings {
   require fragment_size >= 1
+  claim result.fragment_size == fragment_size and 2 * result.part_size() == pulses.size
+  claim every seat, fragment in result.fragments {
+    every at in 0..fragment_size { fragment.note(at) == pulses[result.pulse_of(seat, at)] }
+  }
 
   per_ring = pulses.size / (2 * fragment_size)
   if per_ring == 0 or per_ring * 2 * fragment_size != pulses.size {
@@ -65,6 +98,8 @@ pub fn Rings.turn_of(self, player: Player) -> Int {
 
 // The pulse on which the first note of the fragment in this seat is struck.
 pub fn Rings.first_pulse(self, seat: Size) -> Size {
+  claim if seat < @fragments.size { result == @pulse_of(seat, 0) }
+
   player = @player_at(seat)
   beat = (seat % @per_ring() * @fragment_size + @turn_of(player)).floor_mod(@beats())
   2 * beat + Int(player)
@@ -72,9 +107,21 @@ pub fn Rings.first_pulse(self, seat: Size) -> Size {
 
 // What one player strikes, from the top of the loop.
 pub fn Rings.part(self, player: Player) -> List<Bar> {
-  claim result.size == @beats()
+  claim result.size == @part_size()
+  claim every seat, fragment in @fragments {
+    if @owner(seat) == player {
+      every at in 0..@fragment_size { result[@beat_of(seat, at)] == fragment.note(at) }
+    }
+  }
 
   first_seat = Int(player) * @per_ring()
+  prove every seat in first_seat..first_seat + @per_ring() {
+    every at in 0..@fragment_size {
+      position = (@beat_of(seat, at) - @turn_of(player)).floor_mod(@part_size())
+      first_seat + position / @fragment_size == seat and position % @fragment_size == at
+    }
+  }
+
   List.filled_by(@beats(), beat => {
     position = (beat - @turn_of(player)).floor_mod(@beats())
     @fragments[first_seat + position / @fragment_size].notes()[position % @fragment_size]
@@ -82,7 +129,15 @@ pub fn Rings.part(self, player: Player) -> List<Bar> {
 }
 
 pub fn Rings.strokes(self) -> List<Stroke> {
-  claim result.size == 2 * @beats() and music.alternates(result)
+  claim result.size == 2 * @part_size() and music.alternates(result)
+
+  // Each note of each fragment is struck on its own pulse, by the player whose ring it's in. There
+  // are as many notes as pulses, so that leaves room for no other stroke.
+  claim every seat, fragment in @fragments {
+    every at in 0..@fragment_size {
+      result[@pulse_of(seat, at)] == Stroke { player: @owner(seat), bar: fragment.note(at) }
+    }
+  }
 
   music.interlock(@part(:outer), @part(:inner))
 }
