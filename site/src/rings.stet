@@ -1,4 +1,5 @@
 // The two rings of fragments, and the three moves that rearrange them.
+import ./layout { Layout, is_legal, moved, replayed }
 import ./music { Bar, Player, Stroke }
 
 // A few notes that stay together. Its `bars` never change, and a reversed one is read from the end.
@@ -31,7 +32,16 @@ pub type Rings {
   claim every fragment in @fragments { fragment.bars.size == @fragment_size }
   claim 0 <= @outer_turn < @part_size() and 0 <= @inner_turn < @part_size()
 
-// These four say what an arrangement means, apart from the code that plays it.
+// These spec functions say what an arrangement means, apart from the code that plays it.
+pub spec fn Rings.layout(self) -> Layout {
+  Layout {
+    fragments: @fragments,
+    fragment_size: @fragment_size,
+    outer_turn: @outer_turn,
+    inner_turn: @inner_turn,
+  }
+}
+
 pub spec fn Rings.part_size(self) -> Int { @fragments.size / 2 * @fragment_size }
 
 spec fn Rings.owner(self, seat: Int) -> Player {
@@ -144,6 +154,8 @@ pub fn Rings.strokes(self) -> List<Stroke> {
 
 // Fragments are traded between the players, and never within one ring.
 pub fn Rings.allows(self, move: Move) -> Bool {
+  claim result == is_legal(move, @fragments.size)
+
   match move {
     :turn(_, _) => true
     :reverse(seat) => seat < @fragments.size
@@ -153,6 +165,7 @@ pub fn Rings.allows(self, move: Move) -> Bool {
 
 pub fn Rings.apply(edit self, move: Move) {
   require @allows(move)
+  claim @layout() == moved((old self).layout(), move)
 
   // No move loses a fragment, copies one or changes its notes.
   claim is_permutation(@fragments.map(contents), (old @fragments).map(contents))
@@ -168,6 +181,10 @@ pub fn Rings.apply(edit self, move: Move) {
 spec fn contents(fragment: Fragment) -> (Int, List<Bar>) { (fragment.id, fragment.bars) }
 
 pub fn Rings.after(self, moves: [Move]) -> Rings {
+  claim every move in moves { is_legal(move, @fragments.size) }
+  claim result.layout() == replayed(@layout(), moves)
+  claim result.fragments.size == @fragments.size and result.fragment_size == @fragment_size
+
   var rings = self
   for move in moves { rings.apply(move) }
 
