@@ -1,4 +1,5 @@
 // A tune to find, and the rings that it's hidden in.
+import ./layout { Layout, can_reach, replayed }
 import ./music { Bar, Tune }
 import ./rings { Move, Rings }
 
@@ -9,18 +10,53 @@ pub type Puzzle { pub readonly tune: Tune, pub readonly start: Rings }
   // The tune has notes on both players' pulses, so neither of them can play it alone.
   claim any pulse in 0..@tune.size { pulse % 2 == 0 and @tune[pulse] is not none }
   claim any pulse in 0..@tune.size { pulse % 2 == 1 and @tune[pulse] is not none }
+  // The tune has an entry for each of the loop's pulses, and some moves will bring it out.
+  claim @tune.size == 2 * @start.part_size()
+  claim can_be_solved(@start.layout(), @tune)
+
+spec fn can_be_solved(from: Layout, tune: [Bar?]) -> Bool {
+  any answer: Rings {
+    can_reach(from, answer.layout()) and music.hides(answer.strokes(), tune)
+  }
+}
+
+// No moves that a player makes can leave a puzzle with no answer.
+pub proof fn has_no_dead_end(puzzle: Puzzle, moves: [Move]) {
+  claim can_be_solved(replayed(puzzle.start.layout(), moves), puzzle.tune)
+
+  start = puzzle.start.layout()
+  prove every answer: Rings {
+    if can_reach(start, answer.layout()) { can_reach(replayed(start, moves), answer.layout()) }
+  } by {
+    layout.moves_can_be_undone(start, moves, answer.layout())
+  }
+}
 
 // Scrambles rings that play the tune. It returns none if they still do, or one player has it all.
 pub fn Puzzle.new(take tune: Tune, answer: Rings, scramble: [Move]) -> Puzzle? {
   require music.produces(answer.strokes(), tune)
+  claim (result is none)
+    == (music.hides(answer.after(scramble).strokes(), tune) or is_one_sided(tune))
+  claim if result is some(made) {
+    made.tune == tune and made.start.layout() == replayed(answer.layout(), scramble)
+  }
 
   start = answer.after(scramble)
+  proof layout.reaches_itself(answer.layout())
+  proof layout.moves_can_be_undone(answer.layout(), scramble, answer.layout())
   if music.produces(start.strokes(), tune) { return none }
   if not (has_note_on(tune, parity: 0) and has_note_on(tune, parity: 1)) { return none }
   Puzzle { tune, start }
 }
 
+spec fn is_one_sided(tune: [Bar?]) -> Bool {
+  (every pulse, note in tune { pulse % 2 == 0 or note is none })
+    or (every pulse, note in tune { pulse % 2 == 1 or note is none })
+}
+
 fn has_note_on(tune: [Bar?], parity: Int) -> Bool {
+  claim result == any pulse in 0..tune.size { pulse % 2 == parity and tune[pulse] is not none }
+
   for pulse, note in tune {
     if pulse % 2 == parity and note is not none { return true }
   }

@@ -31,6 +31,7 @@ pub type Rings {
   claim @fragments.size >= 2 and @fragments.size % 2 == 0 and @fragment_size >= 1
   claim every fragment in @fragments { fragment.bars.size == @fragment_size }
   claim 0 <= @outer_turn < @part_size() and 0 <= @inner_turn < @part_size()
+  claim @part_size() <= Int.max_value()
 
 // These spec functions say what an arrangement means, apart from the code that plays it.
 pub spec fn Rings.layout(self) -> Layout {
