@@ -142,8 +142,7 @@ pub fn redo_move() {
 }
 
 pub fn start_over() {
-  start = @song.puzzle.start
-  @history.change(edit @attempt, it => it = Attempt(start))
+  @history.change(edit @attempt, it => it.start_over())
   @hint = none
   put_down()
 }

@@ -1,4 +1,5 @@
 // What the moves mean, written apart from the code that makes them. Only proofs use this file.
+import ./music { Player }
 import ./rings { Fragment, Move }
 
 // All that there is to an arrangement of the rings.
@@ -46,6 +47,7 @@ pub spec fn moved(from: Layout, move: Move) -> Layout {
 
 pub spec fn replayed(from: Layout, moves: [Move]) -> Layout {
   claim result.fragments.size == from.fragments.size and result.fragment_size == from.fragment_size
+  claim if from.has_turns_in_range() { result.has_turns_in_range() }
 
   last = moves.last() else return from
   moved(replayed(from, moves[..moves.size - 1]), last)
@@ -65,7 +67,7 @@ spec fn Layout.has_turns_in_range(self) -> Bool {
 // From wherever some moves lead, it's still possible to get to all the same places.
 pub proof fn moves_can_be_undone(from: Layout, moves: [Move], goal: Layout) {
   require from.has_turns_in_range() and can_reach(from, goal)
-  claim can_reach(replayed(from, moves), goal) and replayed(from, moves).has_turns_in_range()
+  claim can_reach(replayed(from, moves), goal)
 
   last = moves.last() else return
   earlier = moves[..moves.size - 1]
@@ -100,7 +102,6 @@ spec fn opposite(move: Move, beats: Int) -> Move {
 proof fn opposite_undoes(from: Layout, move: Move) {
   require from.has_turns_in_range()
   claim moved(moved(from, move), opposite(move, from.beats())) == from
-  claim moved(from, move).has_turns_in_range()
 
   if move is :turn(_, steps) {
     turns_back(from.outer_turn, steps, from.beats())
@@ -117,4 +118,25 @@ proof fn replays_first(from: Layout, first: Move, rest: [Move]) {
   claim replayed(from, [first] + rest) == replayed(moved(from, first), rest)
 
   if rest.size > 0 { replays_first(from, first, rest[..rest.size - 1]) }
+}
+
+pub proof fn turns_add_up(from: Layout, player: Player, first: Int, second: Int) {
+  require from.has_turns_in_range() and Int.min_value() <= first <= Int.max_value()
+  require Int.min_value() <= second <= Int.max_value()
+    and Int.min_value() <= first + second <= Int.max_value()
+  claim moved(moved(from, :turn(player, first)), :turn(player, second))
+    == moved(from, :turn(player, first + second))
+
+  steps_add_up(from.outer_turn + first, second, from.beats())
+  steps_add_up(from.inner_turn + first, second, from.beats())
+}
+
+proof fn steps_add_up(turn: Int, steps: Int, beats: Int) {
+  require beats > 0
+  claim (turn.floor_mod(beats) + steps).floor_mod(beats) == (turn + steps).floor_mod(beats)
+}
+
+pub proof fn whole_turn_is_none(from: Layout, move: Move) {
+  require from.has_turns_in_range()
+  claim if move is :turn(_, steps) and steps % from.beats() == 0 { moved(from, move) == from }
 }
