@@ -8,7 +8,11 @@ pub Medal is Json
 pub type Progress { medals: Map<Int, Medal> = Map() }
 pub Progress is Json
 
-pub fn Progress.new() -> Progress { Progress {} }
+pub fn Progress.new() -> Progress {
+  claim every number: Int { result.medal(number) is none }
+
+  Progress {}
+}
 
 pub fn Progress.medal(self, number: Int) -> Medal? { @medals.get(number) }
 
@@ -23,6 +27,10 @@ pub fn Progress.award(edit self, number: Int, medal: Medal) {
 
 // Starts again from the first puzzle if there's none left.
 pub fn Progress.first_unsolved(self) -> Number {
+  claim every earlier in 1..result { @medal(earlier) is not none }
+  claim @medal(result) is none
+    or (result == 1 and every any_number: Number { @medal(any_number) is not none })
+
   var number = 1
   while @medals.has(number) { number += 1 }
 
