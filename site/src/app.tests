@@ -18,12 +18,21 @@ test "the first puzzle shows its tune, both rings and the low notes that they ma
   expect tab.is_visible("4 of 7 notes in place")
 }
 
+test "a screen reader is given the tune with its rests" {
+  tab = open_tab("/?puzzle=2")
+  expect tab.name_of(css(".roll")).replace("rest", ".").replace(", ", "")
+    == "Bars 3.45..4.32..1.23.."
+}
+
 test "playing by ear is remembered, and hides the written notes until the tune is found" {
   tab = open_tab("/")
   tab.click("By ear")
   tab.reload()
   expect tab.count(css("#wheel text, .roll, .note.low")) == 0 and tab.count(css(".note")) == 24
   expect notes_of(tab, "Outer fragment 1") == "" and not tab.has_text(css("main"), "in place")
+  tab.click("Turn the inner ring clockwise")
+  expect tab.count(css("#wheel text, .roll, .note.low")) == 0
+  tab.click("Undo")
   solve_first_puzzle(tab)
   expect low_notes(tab) == "5434555" and tab.texts(css(".roll text")).join("") == "5434555"
 }

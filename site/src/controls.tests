@@ -91,6 +91,26 @@ test "a hint goes when another move makes it stale" {
   expect tab.count(css(".is-hinted")) == 0
 }
 
+test "redo drops a hint and a pick, which were for the rings as they stood" {
+  tab = open_tab("/?puzzle=3")
+  tab.click("Turn the outer ring clockwise")
+  tab.click("Undo")
+  tab.click("Hint")
+  tab.press_in("Outer fragment 1", "enter")
+  expect tab.count(css(".is-hinted")) == 2 and tab.is_enabled("Reverse")
+  tab.click("Redo")
+  expect tab.count(css(".is-hinted")) == 0 and tab.is_disabled("Reverse")
+}
+
+test "a hint to turn one ring isn't counted down by the other" {
+  tab = open_tab("/")
+  tab.click("Hint")
+  tab.click("Turn the outer ring counterclockwise")
+  expect tab.count(css(".is-hinted")) == 0
+  tab.click("Hint")
+  expect prompt(tab) == "Turn the inner ring 5 steps counterclockwise."
+}
+
 // Does just what the hint's words say.
 fn follow_hint(tab: BrowserTab) {
   tab.click("Hint")

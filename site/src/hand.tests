@@ -32,6 +32,16 @@ test "a dragged ring is heard as it turns, and wins only when it's let go" {
   expect tab.is_disabled("Reverse")
 }
 
+test "the speaker is given the ring as it's held, before it's let go" {
+  tab = open_tab("/")
+  drag_through(tab, winning_turn)
+  before = Speaker.play.calls.size
+  wait(24 * 115ms)
+  played = Speaker.play.calls[before..].map(call => call.args.tone.bar)
+  heard = played.map(bar => if bar < 6 { "{bar}" } else { "." }).join("")
+  expect heard.size == 24 and heard.repeat(2).contains("5..4..3..4..5..5..5.....")
+}
+
 test "a fragment that's carried to the other ring is traded" {
   tab = open_tab("/")
   drag_through(tab, [(30.0, outer), (30.0, 280.0), (32.0, inner), (100.0, inner), (165.0, inner)])

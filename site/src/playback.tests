@@ -1,5 +1,5 @@
-import test_tabs { css, open_tab, wait }
-import ./helpers { SilentSpeaker, solve_first_puzzle }
+import test_tabs { BrowserTab, css, open_tab, wait }
+import ./helpers { SilentSpeaker, make_move, solve_first_puzzle }
 
 with test_tabs, Speaker = SilentSpeaker {}
 
@@ -136,4 +136,57 @@ test "a bar can be struck by hand, and only those below the mark are shown as lo
   tab.press_in("Bar 2", "enter")
   expect bars(0, tone_count()) == "6 2"
   expect tab.texts(css(".key.low")) == ["1", "2", "3", "4", "5"]
+}
+
+// Puzzle 8 has the longest kind of loop, and the marked bar on pulses 11 and 19 of its answer.
+const herons_walk = "1 11 9 2 10 9 3 10 10 11 9 6 5 9 11 4 10 11 3 6 2 9 11 10 3 11 9 2 10 9 1 10"
+
+fn solve_herons_walk_in_silence(tab: BrowserTab) {
+  for _ in 0..2 { tab.press("p") }
+  make_move(tab, :turn(:inner, -6))
+  make_move(tab, :reverse(2))
+  make_move(tab, :trade(0, 6))
+}
+
+test "a long loop is played whole, and the third player leaves out the marked bar" {
+  tab = open_tab("/?puzzle=8")
+  solve_herons_walk_in_silence(tab)
+  before = tone_count()
+  tab.click("Play the rings")
+  wait(32 * 115ms - 10ms)
+  played = tones(before, tone_count() - before)
+  expect played.filter(it => it.octaves_up == 0).map(it => "{it.bar}").join(" ") == herons_walk
+  expect played.filter(it => it.octaves_up == 2).map(it => "{it.bar}").join("") == "1235432321"
+}
+
+test "the marked bar is neither heard nor shown among the low notes" {
+  tab = open_tab("/?puzzle=8")
+  solve_herons_walk_in_silence(tab)
+  expect tab.count(css(".note", text: "6")) == 2 and tab.count(css(".note.low")) == 10
+  tab.click("Play the rings")
+  wait(8s)
+  tab.click("Pause the rings")
+  before = tone_count()
+  tab.click("Low notes")
+  wait(32 * 115ms - 10ms)
+  expect bars(before, tone_count() - before) == "1 2 3 5 4 3 2 3 2 1"
+  expect gaps(before, 9) == [3, 3, 6, 3, 3, 2, 4, 3, 3].map(pulses => 115 * pulses)
+}
+
+test "a key alone wakes the speaker, with no click" {
+  tab = open_tab("/")
+  expect Speaker.wake.calls.is_empty()
+  tab.press(each("p", "t", "w"))
+  wait(100ms)
+  expect not Speaker.wake.calls.is_empty()
+}
+
+test "the xylophone shows the tune's bars as it's played" {
+  tab = open_tab("/")
+  tab.click("Hear the tune")
+  wait(100ms)
+  for lit in ["5", "", "", "4", "", "", "3"] {
+    expect tab.texts(css(".key.is-struck")).join("") == lit
+    wait(115ms)
+  }
 }

@@ -58,6 +58,18 @@ test "a composed puzzle's address gives someone else the same puzzle" {
   expect heading(friend) == heading(tab) and friend.texts(css(".note")) == tab.texts(css(".note"))
 }
 
+test "composing again gives another puzzle" {
+  tab = open_tab("/")
+  var addresses = Set<Text>()
+  for _ in 0..3 {
+    tab.click("Puzzles")
+    tab.click("Compose a new one")
+    addresses.add(tab.address())
+  }
+
+  expect addresses.size == 3
+}
+
 test "an address that was shared opens the puzzle that it always has" {
   tab = open_tab("/?puzzle=500")
   expect heading(tab) == "No. 500 Swallows on the Hill"

@@ -26,13 +26,14 @@ async function solveFirstPuzzle() {
   for (let step = 0; step < 4; step++) await tab.click("Turn the inner ring counterclockwise")
 }
 
-test("each bar sounds its own pitch, as soon as it's struck", async () => {
-  for (let index = 0; index < 12; index++) {
-    await tab.run(at => {
-      const press = new KeyboardEvent("keydown", { key: "Enter", bubbles: true })
-      document.querySelectorAll(".xylophone .key")[at].dispatchEvent(press)
-    }, index)
+const strike = bar => tab.run(index => {
+  const press = new KeyboardEvent("keydown", { key: "Enter", bubbles: true })
+  document.querySelectorAll(".xylophone .key")[index].dispatchEvent(press)
+}, bar - 1)
 
+test("each bar sounds its own pitch, as soon as it's struck", async () => {
+  for (let bar = 1; bar <= 12; bar++) {
+    await strike(bar)
     await wait(210)
   }
 
@@ -77,8 +78,14 @@ test("after a win, a third player doubles each low note two octaves up", async (
   assert.deepEqual((await sounds()).map(sound => sound.pitch), [1480, 370, 659, 880, 1319, 330])
 })
 
-test("three players together don't clip", async () => {
+test("three players don't clip, even while a hand sweeps across the bars", async () => {
   await solveFirstPuzzle()
+  await wait(500)
+  for (let bar = 1; bar <= 12; bar++) {
+    await strike(bar)
+    await wait(21)
+  }
+
   await wait(6000)
   const peak = await tab.run(() => studio.peak())
   assert.ok(0.2 < peak && peak < 1, `the loudest sample is ${peak}`)
