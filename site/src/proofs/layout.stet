@@ -16,6 +16,8 @@ pub proof fn moves_can_be_undone(from: Layout, moves: [Move], goal: Layout) {
     if replayed(before, route.moves) == goal { can_reach(moved(before, last), goal) }
   } by {
     replays_first(moved(before, last), back, route.moves)
+
+    // The new route takes the last move back, and then follows the old one.
     reaches_by(moved(before, last), Route { moves: [back] + route.moves })
   }
 }
