@@ -102,6 +102,19 @@ for (const stall of [100, 180, 220, 300, 5000]) {
   })
 }
 
+for (const block of [73, 131, 183]) {
+  test(`audio that comes in blocks of ${block} ms gets every stroke, and an even pulse`, async () => {
+    await tab.run(time => studio.setBlock(time), block)
+    await tab.click("Play the rings")
+    await wait(3500)
+
+    // The first few strokes may be held back, while the page finds how far ahead to book them.
+    assert.deepEqual(gaps(await starts()).filter(gap => gap < 115), [])
+    assert.deepEqual(gaps(await starts()).slice(-20), Array(20).fill(115))
+    assert.equal(bars((await sounds()).slice(0, 24)), firstLoop)
+  })
+}
+
 test("the players don't strike together while the audio is held up, and go on after it", async () => {
   await tab.click("Play the rings")
   await wait(200)

@@ -17,6 +17,7 @@ export function installStudio() {
 
   let context
   let audioMs = 0
+  let blockMs = 21
   let state = "running"
   let audioStall = 0
   window.AudioContext = class extends OfflineAudioContext {
@@ -26,7 +27,8 @@ export function installStudio() {
     }
 
     // A real audio clock moves a block of samples at a time.
-    get currentTime() { return Math.floor(audioMs / 21) * 0.021 }
+    get currentTime() { return (Math.floor(audioMs / blockMs) * blockMs) / 1000 }
+    get baseLatency() { return blockMs / 1000 }
     get state() { return state }
     async resume() { state = "running" }
   }
@@ -95,6 +97,9 @@ export function installStudio() {
 
     // The audio clock stands still while it says that it's running, as when headphones wake up.
     stallAudio(ms) { audioStall = ms },
+
+    // A device with a large buffer takes its sound in longer blocks.
+    setBlock(ms) { blockMs = ms },
 
     suspend() { state = "suspended" },
 
