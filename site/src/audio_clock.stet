@@ -7,8 +7,8 @@ const most_drift = 50_000
 // Two strokes that are closer than this begin to sound like one.
 const least_gap = 50_000
 
-// What the two clocks say at one moment.
-pub data Reading { page: Int, audio: Int }
+// What the two clocks say at one moment. The audio's moves a `block` at a time.
+pub data Reading { page: Int, audio: Int, block: Size = 0 }
 
 // A stroke that's `due` on the page's clock, and `start`s on the audio's.
 data Booking { due: Int, start: Int }
@@ -34,6 +34,14 @@ pub fn AudioClock.book(edit self, due: Int, now: Reading) -> Int? {
     start - before.start >= min(due - before.due, 50_000)
   }
 
+  // While the audio keeps time, in however large blocks, no stroke is refused or hurried. Each one
+  // keeps the pulse exactly, unless the audio has already passed its place.
+  claim if old @latest is some(before) and due >= before.due and keeps_time(before, now) {
+    on_the_pulse = before.start + (due - before.due)
+    result is some(start) and start == on_the_pulse
+      or result is not none and on_the_pulse < now.audio
+  }
+
   // A stroke is skipped only while the audio has yet to get past the one before.
   claim if result is none {
     @latest == old @latest and @latest is some(before) and now.audio < before.start + 50_000
@@ -48,4 +56,9 @@ pub fn AudioClock.book(edit self, due: Int, now: Reading) -> Int? {
 
   @latest = Booking { due, start }
   start
+}
+
+// Since this booking, the clocks have come apart by no more than a block and 50 ms.
+spec fn keeps_time(before: Booking, now: Reading) -> Bool {
+  ((now.audio - before.start) - (now.page - before.due)).abs() <= now.block + 50_000
 }

@@ -29,3 +29,19 @@ test "a doubled note starts with its stroke, and a new performance may begin jus
   expect clock.book(9_080_000, now) == 80_000 and clock.book(9_080_000, now) == 80_000
   expect clock.book(9_090_000, Reading { page: 9_010_000, audio: 0 }) == 90_000
 }
+
+test "steady audio gets every stroke, evenly, whatever its blocks" (block_ms: u8, head_start: u8) {
+  block = 1000 * (1 + Int(block_ms))
+  var clock = AudioClock(), booked = List<Int>()
+  for pulse in 0..100 {
+    page = 115_000 * pulse
+    audio = (page + 1000 * Int(head_start)) / block * block
+    start = clock.book(page + 80_000, Reading { page, audio, block })
+    expect start is not none
+    booked.push(start else return)
+  }
+
+  // Each long gap books the strokes over 80 ms further ahead, until that's more than a block.
+  gaps = List.filled_by(99, pulse => booked[pulse + 1] - booked[pulse])
+  expect gaps.min() == 115_000 and gaps.count(gap => gap > 115_000) <= block / 80_000
+}

@@ -94,6 +94,10 @@ fn audio_time(context: AudioContext, at: Int) -> F64? {
 
   // A stopped context would save up its notes, and play them all at once when it started.
   if context.state != :running { return none }
-  audio = (context.current_time * 1e6).round().to_int() else panic("the audio's time is finite")
-  F64(try @clock.book(at, Reading { page, audio })) / 1e6
+  now = Reading { page, audio: micros(context.current_time), block: micros(context.base_latency) }
+  F64(try @clock.book(at, now)) / 1e6
+}
+
+fn micros(seconds: F64) -> Int {
+  (seconds * 1e6).round().to_int() else panic("the audio's times are finite")
 }
