@@ -1,7 +1,7 @@
 // Turns the page's times into the audio's. Every time here is in microseconds.
 
-// The audio clock moves in jerks, so following it closely would make the pulse uneven. The offset
-// between the clocks is kept until they've drifted this far apart.
+// The audio clock moves in jerks, so following it closely would make the pulse uneven. Each stroke
+// is timed from the one before, until the clocks have drifted apart by a block and this much more.
 const most_drift = 50_000
 
 // Two strokes that are closer than this begin to sound like one.
@@ -13,8 +13,7 @@ pub data Reading { page: Int, audio: Int, block: Size = 0 }
 // A stroke that's `due` on the page's clock, and `start`s on the audio's.
 data Booking { due: Int, start: Int }
 
-// `offset` is the audio clock's time less the page's.
-pub type AudioClock { offset: Int = 0, latest: Booking? = none }
+pub type AudioClock { latest: Booking? = none }
 
 pub fn AudioClock.new() -> AudioClock { AudioClock {} }
 
@@ -26,7 +25,7 @@ pub fn AudioClock.book(edit self, due: Int, now: Reading) -> Int? {
   claim if result is some(start) {
     @latest == Booking { due, start }
       and start >= now.audio
-      and ((start - now.audio) - (due - now.page)).abs() <= 50_000
+      and ((start - now.audio) - (due - now.page)).abs() <= now.block + 50_000
   }
 
   // Strokes that are due apart never sound together.
@@ -36,10 +35,9 @@ pub fn AudioClock.book(edit self, due: Int, now: Reading) -> Int? {
 
   // While the audio keeps time, in however large blocks, no stroke is refused or hurried. Each one
   // keeps the pulse exactly, unless the audio has already passed its place.
-  claim if old @latest is some(before) and due >= before.due and keeps_time(before, now) {
+  claim if old @latest is some(before) and keeps_time(before, now) {
     on_the_pulse = before.start + (due - before.due)
-    result is some(start) and start == on_the_pulse
-      or result is not none and on_the_pulse < now.audio
+    if on_the_pulse >= now.audio { result == some(on_the_pulse) } else { result is not none }
   }
 
   // A stroke is skipped only while the audio has yet to get past the one before.
@@ -47,11 +45,12 @@ pub fn AudioClock.book(edit self, due: Int, now: Reading) -> Int? {
     @latest == old @latest and @latest is some(before) and now.audio < before.start + 50_000
   }
 
-  offset = now.audio - now.page
-  if (offset - @offset).abs() > most_drift { @offset = offset }
-  start = max(due + @offset, now.audio)
-  if @latest is some(before) and start - before.start < min(due - before.due, least_gap) {
-    return none
+  var start = now.audio + (due - now.page)
+  if @latest is some(before) {
+    gap = due - before.due
+    even = before.start + gap
+    if even >= now.audio and (even - start).abs() <= now.block + most_drift { start = even }
+    if start - before.start < min(gap, least_gap) { return none }
   }
 
   @latest = Booking { due, start }
