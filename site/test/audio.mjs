@@ -125,6 +125,24 @@ test("the players don't strike together while the audio is held up, and go on af
   assert.deepEqual(between.slice(-10), Array(10).fill(115))
 })
 
+for (const stall of [150, 260, 370]) {
+  test(`the players still take turns after the audio is held up for ${stall} ms`, async () => {
+    await tab.click("Play the rings")
+    await wait(200)
+    await tab.run(time => studio.stallAudio(time), stall)
+    await wait(1500)
+    assert.equal(bars((await sounds()).slice(0, 9)), "5 11 11 9 10 9 3 11 11")
+  })
+}
+
+test("the tune is heard from its first note, even if the audio is slow to start", async () => {
+  await tab.run(() => studio.suspend(500))
+  await tab.click("Hear the tune")
+  await wait(3500)
+  assert.equal(bars((await sounds()).slice(0, 7)), "5 4 3 4 5 5 5")
+  assert.deepEqual(gaps(await starts()).slice(0, 6), Array(6).fill(345))
+})
+
 test("suspended audio saves up no strokes, and the next click brings it back", async () => {
   await tab.click("Play the rings")
   await wait(100)

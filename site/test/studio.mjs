@@ -20,6 +20,7 @@ export function installStudio() {
   let blockMs = 21
   let state = "running"
   let audioStall = 0
+  let wakingMs = 0
   window.AudioContext = class extends OfflineAudioContext {
     constructor() {
       super(2, longestRecording * rate, rate)
@@ -30,7 +31,7 @@ export function installStudio() {
     get currentTime() { return (Math.floor(audioMs / blockMs) * blockMs) / 1000 }
     get baseLatency() { return blockMs / 1000 }
     get state() { return state }
-    async resume() { state = "running" }
+    async resume() { window.setTimeout(() => { state = "running" }, wakingMs) }
   }
 
   // Sources are really started only when the recording is made, which can then space them out.
@@ -101,7 +102,11 @@ export function installStudio() {
     // A device with a large buffer takes its sound in longer blocks.
     setBlock(ms) { blockMs = ms },
 
-    suspend() { state = "suspended" },
+    // Once it's asked to resume, the audio takes this long to do so.
+    suspend(ms = 0) {
+      state = "suspended"
+      wakingMs = ms
+    },
 
     // When each sound starts, in milliseconds on the audio clock.
     starts: () => started.map(it => it.when * 1000),
