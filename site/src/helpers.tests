@@ -47,7 +47,7 @@ pub data SilentSpeaker {}
 pub SilentSpeaker is Speaker {
   fn wake(self) {}
 
-  fn play(self, _tone: Tone, _at: Int) {}
+  fn play(self, _tone: Tone, _at: Int) -> Bool { true }
 }
 
 pub fn heading(tab: BrowserTab) -> Text { tab.texts(css(".intro h2")).join("") }

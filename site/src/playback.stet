@@ -75,7 +75,7 @@ pub action strike(bar: Bar) {
   restart if running
 
   Speaker.wake()
-  Speaker.play(Tone { bar }, Clock.monotonic_micros())
+  _ = Speaker.play(Tone { bar }, Clock.monotonic_micros())
   @struck_by_hand = bar
   await sleep(120ms)
   @struck_by_hand = none
@@ -117,18 +117,20 @@ fn sleep_until(time: Int) {
 fn sound(count: Int, due: Int) -> Beat {
   pulse = count % game.tune.size
   if @mode == :tune {
-    if game.tune[pulse] is some(bar) { Speaker.play(Tone { bar }, due) }
+    if game.tune[pulse] is some(bar) { _ = Speaker.play(Tone { bar }, due) }
     return Beat { count, pulse, stroke: none }
   }
 
   stroke = game.strokes[pulse]
   if @encore_left > 0 {
     @encore_left -= 1
-    if music.is_low(stroke.bar) { Speaker.play(Tone { bar: stroke.bar, octaves_up: 2 }, due) }
+    if music.is_low(stroke.bar) {
+      _ = Speaker.play(Tone { bar: stroke.bar, octaves_up: 2 }, due)
+    }
   }
 
   if not @focus.includes(stroke) { return Beat { count, pulse, stroke: none } }
-  Speaker.play(score.tone_of(stroke, @pace), due)
+  _ = Speaker.play(score.tone_of(stroke, @pace), due)
   Beat { count, pulse, stroke }
 }
 

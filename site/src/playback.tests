@@ -190,3 +190,31 @@ test "the xylophone shows the tune's bars as it's played" {
     wait(115ms)
   }
 }
+
+type Refusals = List<Bool> where it.size <= 24
+
+// Each true in `refusals` is a tone that finds the audio held up.
+data BalkySpeaker { refusals: List<Bool> }
+
+BalkySpeaker is Speaker {
+  fn wake(self) {}
+
+  fn play(edit self, _tone: Tone, _at: Int) -> Bool { not (@refusals.pop() else false) }
+}
+
+test "however the audio is held up, every note is heard, once and in order" (refusals: Refusals)
+    with Speaker = BalkySpeaker { refusals } {
+  set_time_limit(2m)
+  (label, expected) = each(
+    ("Play the rings", first_loop),
+    ("Low notes", "5 3 4 5 4 5 5 5 3"),
+    ("Hear the tune", "5 4 3 4 5 5 5 5 4 3 4 5 5 5 5 11 11"),
+  )
+
+  tab = open_tab("/")
+  tab.set_frame_rate(4)
+  tab.click(label)
+  wait(10s)
+  heard = Speaker.play.calls.filter(call => call.result == true)
+  expect heard.map(call => "{call.args.tone.bar}").join(" ").starts_with(expected)
+}

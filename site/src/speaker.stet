@@ -10,7 +10,8 @@ pub port Speaker {
   wake()
 
   // `at` is in microseconds on the monotonic clock. A time that has passed means at once.
-  play(tone: Tone, at: Int)
+  // Returns false, and plays nothing, if the audio is held up.
+  play(tone: Tone, at: Int) -> Bool
 }
 
 pub data WebAudio {}
@@ -18,7 +19,7 @@ pub data WebAudio {}
 pub WebAudio is Speaker {
   fn wake(self) { wake_instrument() }
 
-  fn play(self, tone: Tone, at: Int) { schedule(tone, at) }
+  fn play(self, tone: Tone, at: Int) -> Bool { schedule(tone, at) }
 }
 
 data Instrument { context: AudioContext, bars: List<AudioBuffer>, room: GainNode }
@@ -74,9 +75,10 @@ fn buffer_of(context: AudioContext, channels: [List<F32>]) -> AudioBuffer {
   buffer
 }
 
-fn schedule(tone: Tone, at: Int) {
-  Instrument { context, bars, room } = @instrument else return
-  start = audio_time(context, at) else return
+fn schedule(tone: Tone, at: Int) -> Bool {
+  // A browser that has no sound holds nothing up.
+  Instrument { context, bars, room } = @instrument else return true
+  start = audio_time(context, at) else return false
   source =
     AudioBufferSourceNode(context, buffer: bars[tone.bar - 1], detune: 1200 * tone.octaves_up)
   mallet = BiquadFilterNode(context, type: :highshelf, frequency: 900, gain: -16.0 * tone.softness)
@@ -85,9 +87,10 @@ fn schedule(tone: Tone, at: Int) {
   mallet.connect(side)
   side.connect(room)
   source.start(start)
+  true
 }
 
-// In seconds on the audio clock, or none if the tone should be skipped.
+// In seconds on the audio clock, or none if the audio is held up.
 fn audio_time(context: AudioContext, at: Int) -> F64? {
   page = Clock.monotonic_micros()
   if at <= page { return context.current_time }
