@@ -40,7 +40,7 @@ pub fn AudioClock.book(edit self, due: Int, now: Reading) -> Int? {
     if on_the_pulse >= now.audio { result == some(on_the_pulse) } else { result is not none }
   }
 
-  // A stroke is skipped only while the audio has yet to get past the one before.
+  // A stroke is refused only while the audio has yet to get past the one before.
   claim if result is none {
     @latest == old @latest and @latest is some(before) and now.audio < before.start + 50_000
   }

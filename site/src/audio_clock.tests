@@ -19,7 +19,7 @@ test "the offset is taken afresh once the clocks are over 50 ms apart, either wa
   expect starts([0, 65, 179, 294]) == [80, 195, 259, 374]
 }
 
-test "strokes are skipped while the audio clock stands still, and then go on evenly" {
+test "strokes are refused while the audio clock stands still, and then go on evenly" {
   expect starts([0, 115, 115, 115, 120, 235, 350]) == [80, 195, none, none, none, 315, 430]
 }
 

@@ -98,7 +98,13 @@ task perform {
     // After a stall the music goes on from where it was, and doesn't rush to catch up. This comes
     // after the wait, since a stroke that was handed over late would land on top of the next.
     if due <= Clock.monotonic_micros() { due = Clock.monotonic_micros() + 1000 * lead_time.ms() }
-    beat = sound(count, due)
+
+    // It also waits for audio that's held up, since skipping would put a player out of turn.
+    beat = sound(count, due) else {
+      due += 1000 * score.pulse_time(@pace).ms()
+      continue
+    }
+
     await sleep_until(due)
     @sounding = beat
     @pace += (wanted_pace() - @pace).clamp(-pace_step, pace_step)
@@ -114,24 +120,21 @@ fn sleep_until(time: Int) {
   await sleep(Duration.from_ms(max(time - Clock.monotonic_micros(), 0) / 1000))
 }
 
-fn sound(count: Int, due: Int) -> Beat {
+// Hands one pulse's tones to the speaker, or returns none if it can't take them yet.
+fn sound(count: Int, due: Int) -> Beat? {
   pulse = count % game.tune.size
   if @mode == :tune {
-    if game.tune[pulse] is some(bar) { _ = Speaker.play(Tone { bar }, due) }
+    if game.tune[pulse] is some(bar) and not Speaker.play(Tone { bar }, due) { return none }
     return Beat { count, pulse, stroke: none }
   }
 
   stroke = game.strokes[pulse]
-  if @encore_left > 0 {
-    @encore_left -= 1
-    if music.is_low(stroke.bar) {
-      _ = Speaker.play(Tone { bar: stroke.bar, octaves_up: 2 }, due)
-    }
-  }
-
-  if not @focus.includes(stroke) { return Beat { count, pulse, stroke: none } }
-  _ = Speaker.play(score.tone_of(stroke, @pace), due)
-  Beat { count, pulse, stroke }
+  is_doubled = @encore_left > 0 and music.is_low(stroke.bar)
+  is_heard = @focus.includes(stroke)
+  if is_doubled and not Speaker.play(Tone { bar: stroke.bar, octaves_up: 2 }, due) { return none }
+  if is_heard and not Speaker.play(score.tone_of(stroke, @pace), due) { return none }
+  if @encore_left > 0 { @encore_left -= 1 }
+  Beat { count, pulse, stroke: if is_heard { stroke } else { none } }
 }
 
 // Whoever moves a ring wants to hear what it did, unless they've asked for quiet.

@@ -204,7 +204,7 @@ BalkySpeaker is Speaker {
 
 test "however the audio is held up, every note is heard, once and in order" (refusals: Refusals)
     with Speaker = BalkySpeaker { refusals } {
-  set_time_limit(2m)
+  set_time_limit(5m)
   (label, expected) = each(
     ("Play the rings", first_loop),
     ("Low notes", "5 3 4 5 4 5 5 5 3"),
