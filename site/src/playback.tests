@@ -81,6 +81,15 @@ test "a move starts the rings, and is heard" {
   expect bars(0, 12) == "5 11 11 9 10 9 10 11 11 9 3 4"
 }
 
+test "turning a ring back to where it began starts the rings too" {
+  tab = open_tab("/")
+  for key in ["w", "t", "t"] { tab.press(key) }
+  before = tone_count()
+  tab.press("q")
+  wait(1s)
+  expect tone_count() > before and bars(before, 4) == "5 11 11 9"
+}
+
 test "a pause lasts through a move, and through a win" {
   tab = open_tab("/")
   tab.click("Play the rings")
