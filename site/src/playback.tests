@@ -90,6 +90,27 @@ test "turning a ring back to where it began starts the rings too" {
   expect tone_count() > before and bars(before, 4) == "5 11 11 9"
 }
 
+test "every way of changing the rings brings them in, unless they're paused" {
+  tab = open_tab("/")
+  for _ in 0..each(1, 2) { tab.press("w") }
+  tab.press("s")
+  tab.click("Undo")
+  listening = each("t", "t t", "p")
+  for key in listening.words() { tab.press(key) }
+  expect tab.is_visible("Play the rings")
+  tab.click(
+    each(
+      "Turn the outer ring clockwise",
+      "Turn the outer ring counterclockwise",
+      "Undo",
+      "Redo",
+      "Start over",
+    )
+  )
+
+  expect tab.is_visible("Pause the rings") == (listening != "p")
+}
+
 test "a pause lasts through a move, and through a win" {
   tab = open_tab("/")
   tab.click("Play the rings")
