@@ -24,6 +24,9 @@ pub var picked: Size? = none
 // The move that a drag would make. It's seen and heard, but doesn't count until it's let go.
 pub var trial: Move? = none
 
+// Whether the rings have been changed since the puzzle was opened, even if only to change back.
+pub var has_moved = false
+
 pub var hint: Move? = none
 pub var was_helped = false
 
@@ -56,6 +59,7 @@ pub fn open(chosen: Number) {
   @song = composer.song(chosen)
   @attempt = Attempt(@song.puzzle.start)
   @history.clear()
+  @has_moved = false
   @hint = none
   @was_helped = false
   put_down()
@@ -71,9 +75,15 @@ pub fn open_next() { open(Number.of(@number + 1) else 1) }
 
 pub fn play(move: Move) {
   @history.change(edit @attempt, it => it.play(move))
-  put_down()
-  @hint = if @is_solved { none } else { hint_after(move) }
+  settle(hint: if @is_solved { none } else { hint_after(move) })
   if @is_solved { record_win() }
+}
+
+// Follows every change to the attempt.
+fn settle(hint: Move? = none) {
+  @has_moved = true
+  @hint = hint
+  put_down()
 }
 
 pub fn ask_for_hint() {
@@ -131,18 +141,15 @@ pub fn reverse_picked() {
 
 pub fn undo_move() {
   @history.undo(edit @attempt)
-  @hint = none
-  put_down()
+  settle()
 }
 
 pub fn redo_move() {
   @history.redo(edit @attempt)
-  @hint = none
-  put_down()
+  settle()
 }
 
 pub fn start_over() {
   @history.change(edit @attempt, it => it.start_over())
-  @hint = none
-  put_down()
+  settle()
 }

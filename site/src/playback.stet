@@ -141,8 +141,7 @@ fn sound(count: Int, due: Int) -> Beat? {
 task follow_moves {
   restart on game.rings
 
-  has_moved = game.move_count > 0 or game.trial is not none
-  if has_moved and @mode != :paused { @mode = :rings }
+  if (game.has_moved or game.trial is not none) and @mode != :paused { @mode = :rings }
 }
 
 // On a real amadinda, a third player doubles the hidden tune two octaves up.

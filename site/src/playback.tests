@@ -1,4 +1,4 @@
-import test_tabs { BrowserTab, css, open_tab, wait }
+import test_tabs { BrowserTab, css, open_tab, role, wait }
 import ./helpers { SilentSpeaker, make_move, solve_first_puzzle }
 
 with test_tabs, Speaker = SilentSpeaker {}
@@ -98,16 +98,9 @@ test "every way of changing the rings brings them in, unless they're paused" {
   listening = each("t", "t t", "p")
   for key in listening.words() { tab.press(key) }
   expect tab.is_visible("Play the rings")
-  tab.click(
-    each(
-      "Turn the outer ring clockwise",
-      "Turn the outer ring counterclockwise",
-      "Undo",
-      "Redo",
-      "Start over",
-    )
-  )
-
+  turn = "Turn the outer ring"
+  label = each("{turn} clockwise", "{turn} counterclockwise", "Undo", "Redo", "Start over")
+  tab.click(role(:button, label))
   expect tab.is_visible("Pause the rings") == (listening != "p")
 }
 
