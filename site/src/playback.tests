@@ -214,22 +214,30 @@ test "the xylophone shows the tune's bars as it's played" {
   }
 }
 
-type Refusals = List<Bool> where it.size <= 24
-
-// Each true in `refusals` is a tone that finds the audio held up.
-data BalkySpeaker { refusals: List<Bool> }
+// After taking `at_first` tones, this refuses one for each bit of `pattern` that's set.
+data BalkySpeaker { at_first: Int, pattern: Int }
 
 BalkySpeaker is Speaker {
   fn wake(self) {}
 
-  fn play(edit self, _tone: Tone, _at: Int) -> Bool { not (@refusals.pop() else false) }
+  fn play(edit self, _tone: Tone, _at: Int) -> Bool {
+    if @at_first > 0 {
+      @at_first -= 1
+      return true
+    }
+
+    is_refused = @pattern % 2 == 1
+    @pattern /= 2
+    not is_refused
+  }
 }
 
-test "however the audio is held up, every note is heard, once and in order" (refusals: Refusals)
-    with Speaker = BalkySpeaker { refusals } {
-  set_time_limit(5m)
+// The patterns fall on the first note, on the end of the rings' loop, and on the end of the tune.
+test "however the audio is held up, every note is heard, once and in order"
+    with Speaker = BalkySpeaker { at_first: each(0, 12, 22), pattern: each(1..16) } {
+  set_time_limit(2m)
   (label, expected) = each(
-    ("Play the rings", first_loop),
+    ("Play the rings", "{first_loop} 5 11"),
     ("Low notes", "5 3 4 5 4 5 5 5 3"),
     ("Hear the tune", "5 4 3 4 5 5 5 5 4 3 4 5 5 5 5 11 11"),
   )
