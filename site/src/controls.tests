@@ -82,6 +82,13 @@ test "a hint to turn counts down, and a win with it earns no star" {
   expect tab.is_visible("Little Lamb, found")
 }
 
+test "a hint to turn changes direction once the other way round is shorter" {
+  tab = open_tab("/")
+  tab.click("Hint")
+  for _ in 0..7 { tab.click("Turn the inner ring clockwise") }
+  expect prompt(tab) == "Turn the inner ring 1 step clockwise."
+}
+
 test "a hint goes when another move makes it stale" {
   tab = open_tab("/?puzzle=3")
   tab.click("Turn the outer ring clockwise")
