@@ -1,5 +1,7 @@
 import test_tabs { BrowserTab, css, open_tab, wait }
-import ./helpers { SilentSpeaker, low_notes, moves_line, notes_of, prompt, solve_first_puzzle }
+import ./helpers {
+  SilentSpeaker, low_notes, make_move, moves_line, notes_of, prompt, solve_first_puzzle,
+}
 import ./speaker { Speaker }
 
 with test_tabs, Speaker = SilentSpeaker {}
@@ -87,6 +89,23 @@ test "a hint to turn changes direction once the other way round is shorter" {
   tab.click("Hint")
   for _ in 0..7 { tab.click("Turn the inner ring clockwise") }
   expect prompt(tab) == "Turn the inner ring 1 step clockwise."
+}
+
+test "wherever a hinted ring is turned to, the hint gives the short way to the answer" {
+  tab = open_tab("/")
+  tab.click("Hint")
+
+  // The answer is 4 steps counterclockwise, on a ring of 12.
+  turned = each(-3..=7)
+  make_move(tab, :turn(:inner, turned))
+  ["Turn", "the", "inner", "ring", count, _, direction] = prompt(tab).words().list() else {
+    panic("the hint has gone")
+  }
+
+  steps = count.to_int() else panic("a hint counts its steps")
+  expect steps <= 6
+  make_move(tab, :turn(:inner, if direction == "clockwise." { steps } else { -steps }))
+  expect tab.is_visible("There it is.")
 }
 
 test "a hint goes when another move makes it stale" {
