@@ -96,8 +96,10 @@ pub fn ask_for_hint() {
 // A hint to turn counts down as the ring is turned. Any other move uses the hint up.
 fn hint_after(move: Move) -> Move? {
   (:turn(player, wanted), :turn(turned, steps)) = (try @hint, move) else return none
-  if turned != player or (wanted - steps) % @rings.beats() == 0 { return none }
-  :turn(player, wanted - steps)
+  beats = @rings.beats()
+  clockwise = (wanted - steps).floor_mod(beats)
+  if turned != player or clockwise == 0 { return none }
+  :turn(player, if 2 * clockwise <= beats { clockwise } else { clockwise - beats })
 }
 
 pub fn is_hinted(seat: Size) -> Bool {
