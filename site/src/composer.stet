@@ -1,4 +1,5 @@
-// Composes a puzzle for any number past the songbook. The same number gives the same puzzle.
+// Composes a puzzle for any number past the songbook. The same number gives the same puzzle, so
+// this draws only with `Rng.below`, which std keeps the same from one release to the next.
 import random { Rng }
 import ./music { Bar, Tune }
 import ./puzzle { Puzzle }
@@ -40,7 +41,7 @@ pub fn song(number: Number) -> Song {
 fn draft(edit rng: Rng) -> Puzzle? {
   (pulse_count, fragment_size) = pick(edit rng, shapes)
   tune = call_and_answer(edit rng, pulse_count / 2)
-  descant: List<Bar> = List.filled_by(pick(edit rng, [6, 8]), _ => rng.between(9, 12))
+  descant: List<Bar> = List.filled_by(pick(edit rng, [6, 8]), _ => 9 + rng.below(4))
   answer = puzzle.hide(tune, descant, fragment_size)
   Puzzle(tune, answer, scramble(edit rng, answer))
 }
