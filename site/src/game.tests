@@ -1,5 +1,7 @@
-import test_tabs { open_blank_tab, open_tab }
-import ./helpers { SilentSpeaker, heading, make_move, saved_wins, solve_first_puzzle }
+import test_tabs { BrowserTab, open_blank_tab, open_tab }
+import ./helpers {
+  SilentSpeaker, heading, make_move, moves_line, notes_of, saved_wins, solve_first_puzzle,
+}
 import ./speaker { Speaker }
 
 with test_tabs, Speaker = SilentSpeaker {}
@@ -64,4 +66,32 @@ test "a win still shows when the browser has no room to save it" {
   tab.set_storage_full(true)
   solve_first_puzzle(tab)
   expect tab.is_visible("There it is.")
+}
+
+// Leaves puzzle 4 and comes back to it, in each way that there is.
+fn leave_and_return(tab: BrowserTab) {
+  tiles = each("", "Westminster", "The Ferry,Westminster")
+  if tiles.is_empty() { return tab.reload() }
+  for title in tiles.split(',') {
+    tab.click("Puzzles")
+    tab.click(title)
+  }
+}
+
+test "an unfinished puzzle keeps its moves, which still count" {
+  tab = open_tab("/?puzzle=4")
+  make_move(tab, :reverse(0))
+  leave_and_return(tab)
+  expect moves_line(tab) == "1 move · par 2" and notes_of(tab, "Outer fragment 1") == "5 10 10 4"
+  make_move(tab, :turn(:outer, -5))
+  expect saved_wins(tab) == `{"medals":[[4,"perfect"]]}`
+}
+
+test "leaving a puzzle doesn't make up for a hint" {
+  tab = open_tab("/?puzzle=4")
+  tab.click("Hint")
+  leave_and_return(tab)
+  for move in shortest_route_of(4) { make_move(tab, move) }
+
+  expect saved_wins(tab) == `{"medals":[[4,"found"]]}`
 }
