@@ -1,6 +1,8 @@
 // Plays puzzle 2 on the page and on a plain model, which shares no code with the game.
 import test_tabs { BrowserTab, css, open_tab, wait }
-import ./helpers { SilentSpeaker, fragment_in, low_notes, make_move, notes_of, saved_wins }
+import ./helpers {
+  SilentSpeaker, fragment_in, low_notes, make_move, moves_line, notes_of, saved_wins,
+}
 import ./rings { Move }
 import ./speaker { Speaker }
 
@@ -43,6 +45,7 @@ type Step =
   | undo
   | redo
   | start_over
+  | come_back(by_reload: Bool)
 
 type Steps = List<Step> where it.size <= 12
 
@@ -89,6 +92,16 @@ fn check_steps(steps: [Step]) {
         at = min(at + 1, versions.size - 1)
         none
       }
+      :come_back(by_reload) => {
+        count = if model.is_won() { "0 moves · par 1" } else { moves_line(tab) }
+        if by_reload { tab.reload() } else { choose_again(tab) }
+        expect moves_line(tab) == count
+
+        // No puzzle opens solved.
+        versions = [if model.is_won() { first_model } else { model }]
+        at = 0
+        none
+      }
     }
 
     if changed is some(next) {
@@ -103,6 +116,11 @@ fn check_steps(steps: [Step]) {
   }
 
   expect_played(tab, versions[at])
+}
+
+fn choose_again(tab: BrowserTab) {
+  tab.click("Puzzles")
+  tab.click(css(".tile", showing: "Skipping Stones"))
 }
 
 fn expect_shown(tab: BrowserTab, model: Model) {
@@ -133,5 +151,13 @@ test "a win comes and goes with the rings, through turns, trades, undo and redo"
   check_steps([
     :mend, :turn(:outer, true), :turn(:inner, true), :trade(0, 2), :undo, :redo, :trade(0, 2),
     :start_over, :undo,
+  ])
+}
+
+test "a puzzle is found as it was left, unless that was at its answer" {
+  back = Step.come_back(each(true, false))
+  check_steps([
+    :turn(:inner, true), :trade(0, 2), back, :reverse(:inner, 0), :undo, back, :start_over, back,
+    :mend, back, :mend, :turn(:outer, true), back,
   ])
 }
