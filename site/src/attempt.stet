@@ -1,5 +1,7 @@
 // One try at a puzzle: the rings as they are now, and the moves that led there.
-import ./layout { moved, replayed }
+import ./layout { is_legal, moved, replayed }
+import ./music
+import ./puzzle { Puzzle }
 import ./rings { Move, Rings }
 
 pub type Attempt { start: Rings, pub readonly rings: Rings, pub readonly moves: List<Move> = [] }
@@ -12,7 +14,36 @@ pub fn Attempt.new(take start: Rings) -> Attempt {
   Attempt { start, rings: start }
 }
 
-pub fn Attempt.start_over(edit self) { self = Attempt(@start) }
+// Takes up a puzzle where some saved moves left it. It starts afresh if they solve it, or if they
+// can't have been made on it.
+pub fn Attempt.resume(puzzle: Puzzle, moves: [Move]) -> Attempt {
+  spec seats = puzzle.start.fragments.size
+  spec are_sound = every move in moves { is_legal(move, seats) and is_modest(move) }
+  claim result.start == puzzle.start
+  claim not music.hides(result.rings.strokes(), puzzle.tune)
+  claim if are_sound and not music.hides(puzzle.start.after(moves).strokes(), puzzle.tune) {
+    result.moves == moves
+  }
+
+  start = puzzle.start
+  if not moves.all(move => start.allows(move) and is_modest(move)) { return Attempt(start) }
+  rings = start.after(moves)
+  if music.produces(rings.strokes(), puzzle.tune) { return Attempt(start) }
+  Attempt { start, rings, moves }
+}
+
+// No hand turns a ring by billions of steps, and a damaged number could overflow.
+fn is_modest(move: Move) -> Bool {
+  claim result or move is :turn(_, steps) and steps.abs() > 2_000_000_000
+
+  if move is :turn(_, steps) { i32.of(steps) is not none } else { true }
+}
+
+pub fn Attempt.start_over(edit self) {
+  claim @start == old @start and @moves.is_empty()
+
+  self = Attempt(@start)
+}
 
 // Turning one ring counts as a single move, however many steps it's done in, and as none if the
 // ring ends up where it was.

@@ -1,4 +1,5 @@
 // The puzzle that's open, and what has been done to it.
+import json { Json }
 import router
 import storage
 import extra/undo
@@ -10,12 +11,17 @@ import ./progress { Medal, Progress }
 import ./rings { Move }
 import ./solver
 
+// Where an unfinished puzzle was left.
+data Bookmark { moves: List<Move> = [], was_helped: Bool = false }
+Bookmark is Json
+
+live bookmarks = storage.slot("third-melody.bookmarks", Map<Int, Bookmark>())
 live progress = storage.slot("third-melody.progress", Progress())
 live by_ear = storage.slot("third-melody.by-ear", false)
 
 pub var number: Number = number_in_address() else @progress.value.first_unsolved()
 pub var song = composer.song(@number)
-var attempt = Attempt(@song.puzzle.start)
+var attempt = Attempt.resume(@song.puzzle, bookmark().moves)
 var history = undo.History<Attempt>.new()
 
 // The seat of the fragment that has been picked up, to be reversed or traded.
@@ -28,7 +34,7 @@ pub var trial: Move? = none
 pub var has_moved = false
 
 pub var hint: Move? = none
-pub var was_helped = false
+pub var was_helped = bookmark().was_helped
 
 pub live tune = @song.puzzle.tune
 
@@ -54,14 +60,30 @@ pub fn set_by_ear(is_on: Bool) { @by_ear.set(is_on) }
 
 fn number_in_address() -> Number? { Number.of(try router.query("puzzle")?.to_int()) }
 
+fn bookmark() -> Bookmark { @bookmarks.value.get(@number) else Bookmark {} }
+
+// A win clears the bookmark, so the puzzle can be played again for a star.
+fn save_bookmark() {
+  key = @number
+  place = if @is_solved {
+    Bookmark {}
+  } else {
+    Bookmark { moves: @attempt.moves, was_helped: @was_helped }
+  }
+
+  @bookmarks.change(it => {
+    if place == Bookmark {} { _ = it.swap_remove(key) } else { it[key] = place }
+  })
+}
+
 pub fn open(chosen: Number) {
   @number = chosen
   @song = composer.song(chosen)
-  @attempt = Attempt(@song.puzzle.start)
+  @attempt = Attempt.resume(@song.puzzle, bookmark().moves)
   @history.clear()
   @has_moved = false
   @hint = none
-  @was_helped = false
+  @was_helped = bookmark().was_helped
   put_down()
 }
 
@@ -84,6 +106,7 @@ fn settle(hint: Move? = none) {
   @has_moved = true
   @hint = hint
   put_down()
+  save_bookmark()
 }
 
 pub fn ask_for_hint() {
@@ -91,6 +114,7 @@ pub fn ask_for_hint() {
   @hint = solver.shortest_route(@settled_rings, @tune)?.first()
   @was_helped = true
   put_down()
+  save_bookmark()
 }
 
 // A hint to turn counts down as the ring is turned. Any other move uses the hint up.

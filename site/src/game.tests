@@ -95,3 +95,49 @@ test "leaving a puzzle doesn't make up for a hint" {
 
   expect saved_wins(tab) == `{"medals":[[4,"found"]]}`
 }
+
+test "a puzzle that was won with a hint can be opened again, and won with a star" {
+  tab = open_tab("/")
+  tab.click("Hint")
+  solve_first_puzzle(tab)
+  tab.reload()
+  solve_first_puzzle(tab)
+  expect saved_wins(tab) == `{"medals":[[1,"perfect"]]}`
+}
+
+test "a puzzle that's taken up again is silent after a reload, and opens with its tune from the list" {
+  tab = open_tab("/?puzzle=4")
+  make_move(tab, :reverse(0))
+  tab.reload()
+  expect tab.is_visible("Play the rings") and tab.is_visible("Hear the tune")
+  tab.click("Puzzles")
+  tab.click("Westminster")
+  expect tab.is_visible("Stop the tune")
+}
+
+test "two tabs keep each other's moves" {
+  (first, second) = (open_tab("/?puzzle=4"), open_tab("/?puzzle=5"))
+  make_move(first, :reverse(0))
+  make_move(second, :trade(0, 3))
+  make_move(first, :reverse(1))
+  for tab in [first, second] { tab.reload() }
+
+  expect (moves_line(first), moves_line(second)) == ("2 moves · par 2", "1 move · par 2")
+}
+
+test "saved moves are taken up only if they can be played, and leave the puzzle unsolved" {
+  (moves, count) = each(
+    (`{"turn":["inner",1]},{"reverse":7},{"trade":[0,4]}`, "3 moves"),
+    (`{"turn":["inner",-4]}`, "0 moves"),
+    (`{"turn":["inner",9223372036854775807]}`, "0 moves"),
+    (`{"reverse":8}`, "0 moves"),
+    (`{"reverse":-1}`, "0 moves"),
+    (`{"trade":[0,1]}`, "0 moves"),
+    ("nonsense", "0 moves"),
+  )
+
+  tab = open_blank_tab()
+  tab.store(:local, "third-melody.bookmarks", "[[1,\{\"moves\":[{moves}]}]]")
+  tab.visit("/")
+  expect moves_line(tab) == "{count} · par 1" and not tab.is_visible("There it is.")
+}

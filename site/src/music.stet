@@ -1,4 +1,5 @@
 // What two xylophonists sound like together, and which tune their low notes make.
+import json { Json }
 
 pub const bar_count = 12
 
@@ -11,6 +12,8 @@ pub table Player | title: Str {
   outer          | "Outer"
   inner          | "Inner"
 }
+
+pub Player is Json
 
 pub data Stroke { player: Player, bar: Bar }
 

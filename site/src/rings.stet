@@ -1,4 +1,5 @@
 // The two rings of fragments, and the three moves that rearrange them.
+import json { Json }
 import ./layout { Layout, is_legal, moved, replayed }
 import ./music { Bar, Player, Stroke }
 
@@ -19,6 +20,7 @@ spec fn Fragment.note(self, at: Int) -> Bar {
 
 // A seat is a position in `Rings.fragments`. A turn of one step makes a part a note later.
 pub type Move = turn(player: Player, steps: Int) | reverse(seat: Size) | trade(a: Size, b: Size)
+pub Move is Json
 
 // The outer ring has the first half of the seats, and the inner ring the second.
 pub type Rings {
