@@ -164,3 +164,10 @@ test("a browser with no Web Audio says so, and the puzzle can still be solved", 
 
   assert.deepEqual(shown, ["There it is.", "This browser can’t make sound, but you can play by eye."])
 })
+
+test("the mallets don't wait for sound in a browser that has none", async () => {
+  await tab.run(() => { delete window.AudioContext })
+  await tab.click("Play the rings")
+  await wait(80 + 6 * 115 + 50)
+  assert.equal(await tab.run(() => document.querySelector(".key.is-struck")?.textContent), "3")
+})
