@@ -118,3 +118,23 @@ test "a key that moves the rings ends a drag" {
   tab.click("Undo")
   expect low_notes(tab) == "5345455" and tab.is_disabled("Undo")
 }
+
+test "after a drag, a click with no pointer press picks a fragment up" {
+  set_time_limit(120s)
+  tab = open_blank_tab()
+  tab.add_touch_screen()
+  tab.visit("/")
+  if each("mouse", "finger") == "mouse" {
+    drag_through(tab, [(165.0, inner), (180.0, inner), (195.0, inner)])
+    tab.pointer_up()
+  } else {
+    (from, to) = (polar(165.0, inner), polar(195.0, inner))
+    tab.finger_down(css("#wheel"), from.x, from.y)
+    tab.finger_move(css("#wheel"), to.x, to.y)
+    tab.finger_up()
+  }
+
+  expect moves_line(tab) == "1 move · par 1" and tab.is_disabled("Reverse")
+  tab.fire_event("Outer fragment 1", "click")
+  expect tab.attribute("Outer fragment 1", "aria-pressed") == "true" and tab.is_enabled("Reverse")
+}
