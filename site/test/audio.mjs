@@ -43,6 +43,23 @@ test("each bar sounds its own pitch, as soon as it's struck", async () => {
   assert.deepEqual(heard.filter(sound => sound.level < 0.05), [])
 })
 
+// Assistive software acts out more or less of a press, and may or may not count its click.
+for (const detail of [0, 1]) {
+  test(`each press that software acts out strikes once, with a click count of ${detail}`, async () => {
+    const presses = ["click", "pointerdown pointerup click", "mousedown mouseup click", "click"]
+    for (const [index, events] of presses.entries()) {
+      await tab.run((types, options) => {
+        const bar = document.querySelector("[aria-label='Bar 3']")
+        for (const type of types) bar.dispatchEvent(new PointerEvent(type, options))
+      }, events.split(" "), { bubbles: true, detail })
+
+      assert.equal((await starts()).length, index + 1, events)
+    }
+
+    assert.equal(bars(await sounds()), "3 3 3 3")
+  })
+}
+
 test("at full speed the strokes come evenly, in the loop's order, from the middle", async () => {
   await tab.click("Play the rings")
   await wait(24 * 115 - 1)
