@@ -4,6 +4,7 @@ import extra/sortable/dragging
 import ./game
 import ./geometry { Point, Pose }
 import ./gesture { Gesture }
+import ./press
 
 var gesture: Gesture? = none
 
@@ -14,7 +15,7 @@ live drag = dragging.drag<Size>(
   on.cancel: abandon(),
 )
 
-// The browser sends a click after a drag that ends where it began, and that isn't a press.
+// Whether the pointer's latest press became a drag.
 var has_dragged = false
 
 // Both of these go by the fragments' ids.
@@ -32,8 +33,10 @@ pub fn take_hold(seat: Size, event: PointerEvent) {
   }
 }
 
-pub fn click(seat: Size) {
-  if not replace(edit @has_dragged, false) { game.press(seat) }
+// The browser may end a drag with a click, which it counts, and that isn't a press.
+pub fn click(seat: Size, event: PointerEvent) {
+  ends_drag = press.ends_with(event) and @has_dragged and event.click_count > 0
+  if not ends_drag { game.press(seat) }
 }
 
 fn follow() {

@@ -34,6 +34,7 @@ var listener = shortcuts.Listener()
 
 pub fn press(key: KeyEvent) {
   chosen = @listener.press(key, commands) else return
+  if key.repeat { return }
   match chosen {
     :turn(player, steps) => game.play(:turn(player, steps))
     :reverse => game.reverse_picked()

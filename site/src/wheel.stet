@@ -5,6 +5,7 @@ import ./geometry { polar }
 import ./hand
 import ./music { Bar, Player }
 import ./playback
+import ./press
 import ./third_voice { ThirdVoice }
 
 pub view Wheel() {
@@ -66,9 +67,10 @@ view Piece(seat: Size) {
     aria-description={if game.is_veiled { none } else { some("Bars {notes}") }}
     aria-pressed={game.picked == seat}
     on.pointerdown={hand.take_hold(seat, event)}
-    on.click={hand.click(seat)}
-    on.keydown.enter.prevent={game.press(seat)}
-    on.keydown.space.prevent={game.press(seat)}
+    on.pointerup={press.release(event)}
+    on.click={hand.click(seat, event)}
+    on.keydown.enter.prevent={if not event.repeat { game.press(seat) }}
+    on.keydown.space.prevent={if not event.repeat { game.press(seat) }}
   >
     <path
       class="tray"

@@ -1,6 +1,7 @@
 // The instrument from above, with a player on each side of it.
 import ./music { Bar, Player }
 import ./playback
+import ./press
 
 const bar_spacing = 32.0
 const middle = 62.0
@@ -28,8 +29,10 @@ view Key(bar: Bar) {
     tabindex="0"
     aria-label={if bar == music.marked_bar { "Bar {bar}, the marked bar" } else { "Bar {bar}" }}
     on.pointerdown={playback.strike(bar)}
-    on.keydown.enter.prevent={playback.strike(bar)}
-    on.keydown.space.prevent={playback.strike(bar)}
+    on.pointerup={press.release(event)}
+    on.click={if not press.ends_with(event) { playback.strike(bar) }}
+    on.keydown.enter.prevent={if not event.repeat { playback.strike(bar) }}
+    on.keydown.space.prevent={if not event.repeat { playback.strike(bar) }}
   >
     <rect x="-14" y={-length / 2.0} width="28" height={length} rx="5"/>
     if bar == music.marked_bar {
