@@ -45,3 +45,25 @@ test "steady audio gets every stroke, evenly, whatever its blocks" (block_ms: u8
   gaps = List.filled_by(99, pulse => booked[pulse + 1] - booked[pulse])
   expect gaps.min() == 115_000 and gaps.count(gap => gap > 115_000) <= block / 80_000
 }
+
+// The delay is 230 ms, and the audio clock moves in blocks of 20.
+fn delayed(page_ms: Int, audio_ms: Int) -> Reading {
+  Reading { page: 1000 * page_ms, audio: 1000 * audio_ms, block: 20_000, delay: 230_000 }
+}
+
+test "a stroke is heard just as the delay passes, even partway through a block" {
+  var clock = AudioClock()
+  expect clock.book(80_000, delayed(0, 0)) == 80_000
+  expect clock.is_on_its_way(80_000, delayed(309, 300))
+  expect not clock.is_on_its_way(80_000, delayed(310, 300))
+}
+
+test "a stroke that's caught in a dropout waits for it, even once the next has been booked" {
+  var clock = AudioClock()
+  expect clock.book(80_000, delayed(0, 0)) == 80_000
+  expect clock.is_on_its_way(80_000, delayed(500, 0))
+  expect clock.book(680_000, delayed(600, 100)) == 180_000
+  expect clock.is_on_its_way(80_000, delayed(809, 300))
+  expect not clock.is_on_its_way(80_000, delayed(820, 320))
+  expect clock.is_on_its_way(680_000, delayed(820, 320))
+}
