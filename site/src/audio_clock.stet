@@ -65,8 +65,7 @@ pub fn AudioClock.book(edit self, due: Int, now: Reading) -> Int? {
   start
 }
 
-// Whether the listener has yet to hear the music as far as `due`, which has come on the page's
-// clock.
+// Whether the listener has yet to hear the music up to `due`, a time that the page has reached.
 pub fn AudioClock.is_on_its_way(edit self, due: Int, now: Reading) -> Bool {
   spec earlier = (old @unheard).filter(stroke => stroke.due <= due)
   claim if now.delay == 0 { not result }
@@ -90,8 +89,7 @@ pub fn AudioClock.is_on_its_way(edit self, due: Int, now: Reading) -> Bool {
   false
 }
 
-// The audio clock's jerks would make the picture uneven, so it counts only once it has fallen
-// behind.
+// The audio clock's jerks would make the picture uneven, so it counts only if it's behind.
 fn Booking.is_held_up(self, now: Reading) -> Bool {
   played_for = now.audio - @start
   played_for < now.delay and played_for + now.block < now.page - @due

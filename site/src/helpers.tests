@@ -42,12 +42,14 @@ pub fn make_move(tab: BrowserTab, move: Move) {
 // The wins, as the browser has them.
 pub fn saved_wins(tab: BrowserTab) -> Text? { tab.stored(:local, "third-melody.progress") }
 
-pub data SilentSpeaker {}
+pub data SilentSpeaker { delay: Duration = 0ms }
 
 pub SilentSpeaker is Speaker {
   fn wake(self) {}
 
   fn play(self, _tone: Tone, _at: Int) -> Bool { true }
+
+  fn is_on_its_way(self, at: Int, now: Int) -> Bool { now < at + 1000 * @delay.ms() }
 }
 
 pub fn heading(tab: BrowserTab) -> Text { tab.texts(css(".intro h2")).join("") }

@@ -6,6 +6,9 @@ import ./speaker { Speaker }
 
 // A tone is handed over this long before it's due, so that a busy page doesn't make it late.
 const lead_time = 80ms
+
+// The speakers' delay can change at any time, so the picture asks this often whether to go on.
+const picture_step = 5ms
 const tune_repeats = 2
 const encore_repeats = 2
 
@@ -16,14 +19,16 @@ const pace_step = 1.0 / 12.0
 pub type Mode = waiting | paused | tune | rings
 
 // `count` goes on rising as the loop repeats. `stroke` is none if no player is heard.
-pub data Beat { count: Int, pulse: Size, stroke: Stroke? }
+pub data Beat { count: Int, pulse: Size, stroke: Stroke?, is_tune: Bool = false }
 
 pub var mode = Mode.waiting
 pub var is_slow = false
 pub var focus = Focus.both
-pub var sounding: Beat? = none
 var pace = 1.0
 var struck_by_hand: Bar? = none
+
+// The beat that the listener is hearing, which may be some way behind the one that's being played.
+pub var sounding: Beat? = none
 
 // For this many more pulses, a third player picks out the tune that has just been found.
 var encore_left = 0
@@ -35,12 +40,12 @@ pub live ringing_bar = @struck_by_hand else sounding_bar()
 
 fn sounding_bar() -> Bar? {
   beat = try @sounding
-  if @mode == :tune { try game.tune.get(beat.pulse) } else { beat.stroke?.bar }
+  if beat.is_tune { try game.tune.get(beat.pulse) } else { beat.stroke?.bar }
 }
 
 // The bar that a player is striking, or else the one that they'll strike next.
 pub fn aim_of(player: Player) -> Bar {
-  pulse = if @mode == :rings { @sounding?.pulse else 0 } else { 0 }
+  pulse = if @sounding is some(beat) and not beat.is_tune { beat.pulse } else { 0 }
   game.strokes[(pulse + (pulse + Int(player)) % 2) % game.strokes.size].bar
 }
 
@@ -89,6 +94,9 @@ task perform {
   restart on @mode, game.number
 
   @sounding = none
+
+  // The tune's end may be on its way as the rings come in. A new puzzle never begins with those.
+  if @mode != :rings { show_once_heard.stop() }
   if not @is_playing { return }
   Speaker.wake()
   var due = 0, count = 0
@@ -106,7 +114,7 @@ task perform {
     }
 
     await sleep_until(due)
-    @sounding = beat
+    show_once_heard(beat, due)
     @pace += (wanted_pace() - @pace).clamp(-pace_step, pace_step)
     due += 1000 * score.pulse_time(@pace).ms()
     count += 1
@@ -114,6 +122,15 @@ task perform {
 
   await sleep(600ms)
   @mode = :rings
+}
+
+// Beats take their turns, so a change in the delay can't put them out of order.
+action show_once_heard(beat: Beat, due: Int) {
+  queue if running
+
+  while Speaker.is_on_its_way(due, Clock.monotonic_micros()) { await sleep(picture_step) }
+
+  @sounding = beat
 }
 
 fn sleep_until(time: Int) {
@@ -125,7 +142,7 @@ fn sound(count: Int, due: Int) -> Beat? {
   pulse = count % game.tune.size
   if @mode == :tune {
     if game.tune[pulse] is some(bar) and not Speaker.play(Tone { bar }, due) { return none }
-    return Beat { count, pulse, stroke: none }
+    return Beat { count, pulse, stroke: none, is_tune: true }
   }
 
   stroke = game.strokes[pulse]

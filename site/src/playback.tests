@@ -230,6 +230,8 @@ BalkySpeaker is Speaker {
     @pattern /= 2
     not is_refused
   }
+
+  fn is_on_its_way(self, _at: Int, _now: Int) -> Bool { false }
 }
 
 // The patterns fall on the first note, on the end of the rings' loop, and on the end of the tune.
@@ -248,4 +250,89 @@ test "however the audio is held up, every note is heard, once and in order"
   wait(10s)
   heard = Speaker.play.calls.filter(call => call.result == true)
   expect heard.map(call => "{call.args.tone.bar}").join(" ").starts_with(expected)
+}
+
+const stroke_marks = ".is-struck, .is-down, .playhead, .cursor"
+
+fn lit_bar(tab: BrowserTab) -> Text { tab.texts(css(".key.is-struck")).join("") }
+
+fn style_of(tab: BrowserTab, mark: Str) -> Text { tab.attribute(css(mark), "style") else "" }
+
+test "every mark of a stroke waits for the speakers' delay, and the sound doesn't"
+    with Speaker = SilentSpeaker { delay: 230ms } {
+  tab = open_tab("/")
+  tab.click("Play the rings")
+  wait(309ms)
+  expect tab.count(css(stroke_marks)) == 0 and bars(0, tone_count()) == "5 11 11"
+  wait(1ms)
+  for pulse, bar in [5, 11, 11, 9, 10, 9, 3, 11] {
+    player = if pulse % 2 == 0 { "outer" } else { "inner" }
+    expect lit_bar(tab) == "{bar}" and tab.texts(css(".{player} .note.is-struck")) == ["{bar}"]
+    expect style_of(tab, ".{player}.is-down").contains(" {32 * bar - 8}px ")
+    expect style_of(tab, ".playhead").contains(" {15 * pulse}deg")
+    expect tab.count(css(".heard.is-struck")) == if bar < 6 { 1 } else { 0 }
+    wait(115ms)
+  }
+
+  expect gaps(0, 9).all(gap => gap == 115)
+}
+
+test "the cursor follows the tune to its end, though the rings have set out by then"
+    with Speaker = SilentSpeaker { delay: 2s } {
+  tab = open_tab("/?puzzle=2")
+  tab.click("Hear the tune")
+  wait(2079ms)
+  expect tab.count(css(stroke_marks)) == 0
+  wait(1ms)
+  var places = List<F64>()
+  for note in "3.45..4.32..1.23..".repeat(2).chars {
+    expect lit_bar(tab) == "{note}".replace(".", "") and tab.count(css(".playhead")) == 0
+    places.push(
+      tab.attribute(css(".cursor"), "x")?.to_float() else panic("the cursor has no place")
+    )
+    wait(115ms)
+  }
+
+  expect places[0] == 0.0 and places[17] == 376.0 and places[18..] == places[..18].sorted()
+}
+
+test "no earlier stroke lights up after a pause or a change of puzzle"
+    with Speaker = SilentSpeaker { delay: 230ms } {
+  tab = open_tab("/")
+  key = each("p", "t")
+  tab.press(key)
+  wait(each(250ms, 500ms))
+  is_pause = each(true, false)
+  if is_pause {
+    tab.press(key)
+  } else {
+    tab.click("Puzzles")
+    tab.click("Skipping Stones")
+  }
+
+  // The new puzzle's own first note is heard after 310 ms.
+  always(() => tab.count(css(stroke_marks)) == 0, () => wait(if is_pause { 1s } else { 309ms }))
+}
+
+test "playing again straight after a pause doesn't bring back the strokes before it"
+    with Speaker = SilentSpeaker { delay: 230ms } {
+  tab = open_tab("/")
+  tab.press("p")
+  wait(250ms)
+  for _ in 0..2 { tab.press("p") }
+  always(() => tab.count(css(stroke_marks)) == 0, () => wait(309ms))
+  wait(1ms)
+  expect lit_bar(tab) == "5"
+}
+
+test "a bar struck by hand, a move, the tally and a win don't wait for the speakers"
+    with Speaker = SilentSpeaker { delay: 230ms } {
+  tab = open_tab("/")
+  tab.press_in("Bar 3", "enter")
+  expect lit_bar(tab) == "3"
+  for _ in 0..2 { tab.press("p") }
+  solve_first_puzzle(tab)
+  for text in ["1 move · par 1", "7 of 7 notes in place", "There it is."] {
+    expect tab.is_visible(text)
+  }
 }

@@ -12,6 +12,9 @@ pub port Speaker {
   // `at` is in microseconds on the monotonic clock. A time that has passed means at once.
   // Returns false, and plays nothing, if the audio is held up.
   play(tone: Tone, at: Int) -> Bool
+
+  // Whether the browser reckons that the listener has yet to hear what was due `at` a past time.
+  is_on_its_way(at: Int, now: Int) -> Bool
 }
 
 pub data WebAudio {}
@@ -20,6 +23,8 @@ pub WebAudio is Speaker {
   fn wake(self) { wake_instrument() }
 
   fn play(self, tone: Tone, at: Int) -> Bool { schedule(tone, at) }
+
+  fn is_on_its_way(self, at: Int, now: Int) -> Bool { is_unheard(at, now) }
 }
 
 data Instrument { context: AudioContext, bars: List<AudioBuffer>, room: GainNode }
@@ -92,13 +97,27 @@ fn schedule(tone: Tone, at: Int) -> Bool {
 
 // In seconds on the audio clock, or none if the audio is held up.
 fn audio_time(context: AudioContext, at: Int) -> F64? {
-  page = Clock.monotonic_micros()
-  if at <= page { return context.current_time }
+  now = read_clocks(context, Clock.monotonic_micros())
+  if at <= now.page { return context.current_time }
 
   // A stopped context would save up its notes, and play them all at once when it started.
   if context.state != :running { return none }
-  now = Reading { page, audio: micros(context.current_time), block: micros(context.base_latency) }
   F64(try @clock.book(at, now)) / 1e6
+}
+
+fn is_unheard(at: Int, now: Int) -> Bool {
+  context = @instrument?.context else return false
+  @clock.is_on_its_way(at, read_clocks(context, now))
+}
+
+fn read_clocks(context: AudioContext, page: Int) -> Reading {
+  reports_delay = context.supports("outputLatency") and context.output_latency > 0.0
+  Reading {
+    page,
+    audio: micros(context.current_time),
+    block: micros(context.base_latency),
+    delay: if reports_delay { micros(context.output_latency) } else { 0 },
+  }
 }
 
 fn micros(seconds: F64) -> Int {

@@ -188,3 +188,75 @@ test("the mallets don't wait for sound in a browser that has none", async () => 
   await wait(80 + 6 * 115 + 50)
   assert.equal(await tab.run(() => document.querySelector(".key.is-struck")?.textContent), "3")
 })
+
+const setDelay = ms => tab.run(time => studio.setDelay(time), ms)
+const watch = ms => tab.run(time => studio.watch(time), ms)
+
+const picture = () => tab.run(() => {
+  const bar = document.querySelector(".key.is-struck")?.textContent ?? "no bar"
+  const mallet = ["outer", "inner"].find(player => document.querySelector(`.${player}.is-down`))
+  return `${bar}, ${mallet ?? "no mallet"}`
+})
+
+// How long after its start each stroke lit up. They have to be the loop's strokes, in order.
+async function lags(lit) {
+  assert.deepEqual(lit.map(stroke => stroke.bar), firstLoop.split(" ").slice(0, lit.length))
+  const times = await starts()
+  return lit.map((stroke, index) => Math.round(stroke.at - times[index]))
+}
+
+test("the picture waits for the delay that's reported, and the sound doesn't", async () => {
+  await setDelay(230)
+  await tab.click("Play the rings")
+  for (const [time, expected] of [[250, "no bar, no mallet"], [120, "5, outer"], [110, "11, inner"]]) {
+    await wait(time)
+    assert.equal(await picture(), expected)
+  }
+
+  assert.deepEqual((await starts()).slice(0, 3).map(Math.round), [80, 195, 310])
+})
+
+test("with no delay reported, each stroke lights up as it starts", async () => {
+  await tab.click("Play the rings")
+  const first = await watch(140)
+  assert.equal(await picture(), "5, outer")
+  assert.deepEqual(await lags([...first, ...await watch(7 * 115)]), Array(8).fill(0))
+})
+
+test("a pause puts out the strokes that are on their way", async () => {
+  await setDelay(230)
+  await tab.click("Play the rings")
+  await wait(250)
+  await tab.click("Pause the rings")
+  assert.deepEqual(await watch(1000), [])
+})
+
+test("the picture follows a change in the delay, even for strokes that are on their way", async () => {
+  await setDelay(50)
+  await tab.click("Play the rings")
+  const lit = await watch(320)
+  await setDelay(300)
+  lit.push(...await watch(430))
+  await setDelay(230)
+  lit.push(...await watch(200))
+  assert.deepEqual(await lags(lit), [50, 50, 300, 300, 230, 230])
+})
+
+for (const stall of [40, 150, 500]) {
+  test(`no stroke lights up early when delayed audio is held up for ${stall} ms`, async () => {
+    await setDelay(230)
+    await tab.click("Play the rings")
+    const lit = await watch(350)
+    await tab.run(time => studio.stallAudio(time), stall)
+    lit.push(...await watch(1000 + stall))
+    assert.ok(lit.length >= 8)
+    assert.deepEqual((await lags(lit)).filter(lag => lag < 230), [])
+  })
+}
+
+test("the delayed picture keeps an even pulse when the audio comes in large blocks", async () => {
+  await tab.run(() => studio.setBlock(73))
+  await setDelay(230)
+  await tab.click("Play the rings")
+  assert.deepEqual(await lags(await watch(1200)), Array(8).fill(230))
+})

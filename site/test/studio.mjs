@@ -102,6 +102,9 @@ export function installStudio() {
     // A device with a large buffer takes its sound in longer blocks.
     setBlock(ms) { blockMs = ms },
 
+    // The browser reports no output delay until this is called.
+    setDelay(ms) { AudioContext.prototype.outputLatency = ms / 1000 },
+
     // Once it's asked to resume, the audio takes this long to do so.
     suspend(ms = 0) {
       state = "suspended"
@@ -110,6 +113,20 @@ export function installStudio() {
 
     // When each sound starts, in milliseconds on the audio clock.
     starts: () => started.map(it => it.when * 1000),
+
+    // Lets time pass, and gives each stroke that lights up, with the time on the audio's clock.
+    async watch(ms) {
+      const lit = []
+      const observer = new MutationObserver(changes => {
+        if (!changes.some(change => change.target.matches(".is-down"))) return
+        lit.push({ bar: document.querySelector(".key.is-struck").textContent, at: audioMs })
+      })
+
+      observer.observe(document.body, { subtree: true, attributeFilter: ["class"] })
+      await this.wait(ms)
+      observer.disconnect()
+      return lit
+    },
 
     // What comes out of the speakers for each sound, when it has two seconds to itself.
     async sounds() {
