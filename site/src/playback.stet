@@ -1,6 +1,7 @@
 // What's being played, and the pulse that drives both the sound and the picture.
 import ./game
 import ./music { Bar, Player, Stroke }
+import ./rings { NoteId }
 import ./score { Focus, Tone }
 import ./speaker { Speaker }
 
@@ -18,8 +19,11 @@ const pace_step = 1.0 / 12.0
 // Nothing plays in `waiting` or `paused`, but a move ends only the first.
 pub type Mode = waiting | paused | tune | rings
 
-// `count` goes on rising as the loop repeats. `stroke` is none if no player is heard.
-pub data Beat { count: Int, pulse: Size, stroke: Stroke?, is_tune: Bool = false }
+// `count` goes on rising as the loop repeats. `stroke` is none if no player is heard, and `note` is
+// none in the tune, which comes from no fragment.
+pub data Beat { count: Int, pulse: Size, stroke: Stroke?, note: NoteId? }
+
+pub fn Beat.is_tune(self) -> Bool { @note is none }
 
 pub var mode = Mode.waiting
 pub var is_slow = false
@@ -40,17 +44,19 @@ pub live ringing_bar = @struck_by_hand else sounding_bar()
 
 fn sounding_bar() -> Bar? {
   beat = try @sounding
-  if beat.is_tune { try game.tune.get(beat.pulse) } else { beat.stroke?.bar }
+  if beat.is_tune() { try game.tune.get(beat.pulse) } else { beat.stroke?.bar }
 }
 
 // The bar that a player is striking, or else the one that they'll strike next.
 pub fn aim_of(player: Player) -> Bar {
-  pulse = if @sounding is some(beat) and not beat.is_tune { beat.pulse } else { 0 }
+  if @sounding?.stroke is some(stroke) and stroke.player == player { return stroke.bar }
+  pulse = if @sounding is some(beat) and not beat.is_tune() { beat.pulse } else { 0 }
   game.strokes[(pulse + (pulse + Int(player)) % 2) % game.strokes.size].bar
 }
 
+// A note may have been moved to this pulse since it was played.
 pub fn is_struck(pulse: Size) -> Bool {
-  @sounding is some(beat) and beat.pulse == pulse and beat.stroke is not none
+  @sounding is some(beat) and beat.stroke is not none and beat.note == game.rings.note_on(pulse)
 }
 
 // A puzzle opens with its tune, unless the player has asked for quiet.
@@ -142,7 +148,7 @@ fn sound(count: Int, due: Int) -> Beat? {
   pulse = count % game.tune.size
   if @mode == :tune {
     if game.tune[pulse] is some(bar) and not Speaker.play(Tone { bar }, due) { return none }
-    return Beat { count, pulse, stroke: none, is_tune: true }
+    return Beat { count, pulse, stroke: none, note: none }
   }
 
   stroke = game.strokes[pulse]
@@ -151,7 +157,12 @@ fn sound(count: Int, due: Int) -> Beat? {
   if is_doubled and not Speaker.play(Tone { bar: stroke.bar, octaves_up: 2 }, due) { return none }
   if is_heard and not Speaker.play(score.tone_of(stroke, @pace), due) { return none }
   if @encore_left > 0 { @encore_left -= 1 }
-  Beat { count, pulse, stroke: if is_heard { stroke } else { none } }
+  Beat {
+    count,
+    pulse,
+    stroke: if is_heard { stroke } else { none },
+    note: game.rings.note_on(pulse),
+  }
 }
 
 // Whoever moves a ring wants to hear what it did, unless they've asked for quiet.

@@ -1,5 +1,6 @@
 import test_tabs { BrowserTab, css, open_tab, role, wait }
 import ./helpers { SilentSpeaker, make_move, solve_first_puzzle }
+import ./rings { Move }
 
 with test_tabs, Speaker = SilentSpeaker {}
 
@@ -334,5 +335,21 @@ test "a bar struck by hand, a move, the tally and a win don't wait for the speak
   solve_first_puzzle(tab)
   for text in ["1 move · par 1", "7 of 7 notes in place", "There it is."] {
     expect tab.is_visible(text)
+  }
+}
+
+test "a stroke that's on its way during a move lights the note that was played"
+    with Speaker = SilentSpeaker { delay: 230ms } {
+  tab = open_tab("/")
+  tab.press("p")
+  wait(300ms)
+  make_move(tab, each(Move.turn(:outer, 1), Move.reverse(0), Move.trade(0, 5)))
+  wait(10ms)
+  for pulse in 0..6 {
+    bar = tones(pulse, 1)[0].bar
+    expect lit_bar(tab) == "{bar}" and tab.texts(css(".note.is-struck")) == ["{bar}"]
+    expect style_of(tab, ".is-down").contains(" {32 * bar - 8}px ")
+    expect tab.count(css(".heard.is-struck")) == if bar < 6 { 1 } else { 0 }
+    wait(115ms)
   }
 }

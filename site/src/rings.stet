@@ -18,6 +18,9 @@ spec fn Fragment.note(self, at: Int) -> Bar {
   @bars[if @is_reversed { @bars.size - 1 - at } else { at }]
 }
 
+// Names one of a fragment's `bars`, wherever it's moved to.
+pub data NoteId { fragment: Int, index: Int }
+
 // A seat is a position in `Rings.fragments`. A turn of one step makes a part a note later.
 pub type Move = turn(player: Player, steps: Int) | reverse(seat: Size) | trade(a: Size, b: Size)
 pub Move is Json
@@ -116,6 +119,14 @@ pub fn Rings.first_pulse(self, seat: Size) -> Size {
   player = @player_at(seat)
   beat = (seat % @per_ring() * @fragment_size + @turn_of(player)).floor_mod(@beats())
   2 * beat + Int(player)
+}
+
+pub fn Rings.note_on(self, pulse: Size) -> NoteId {
+  player: Player = if pulse % 2 == 0 { :outer } else { :inner }
+  position = (pulse / 2 - @turn_of(player)).floor_mod(@beats())
+  held = @fragments[Int(player) * @per_ring() + position / @fragment_size]
+  at = position % @fragment_size
+  NoteId { fragment: held.id, index: if held.is_reversed { @fragment_size - 1 - at } else { at } }
 }
 
 // What one player strikes, from the top of the loop.

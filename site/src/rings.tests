@@ -39,3 +39,15 @@ test "each fragment sounds from the pulse that it's said to start on" (outer: i8
     }
   }
 }
+
+test "each note keeps its name, wherever it's moved to" (outer: i8, inner: i8, seat: u8) {
+  // Each bar is struck just once, so it tells the notes apart.
+  start = Rings.cut([1, 2, 3, 4, 5, 6, 7, 8, 9, 10, 11, 12], 3)
+  later =
+    start.after([:turn(:outer, outer), :reverse(seat % 4), :trade(1, 2), :turn(:inner, inner)])
+  for pulse, stroke in later.strokes() {
+    for first in 0..12 {
+      expect (later.note_on(pulse) == start.note_on(first)) == (stroke.bar == first + 1)
+    }
+  }
+}

@@ -29,7 +29,7 @@ pub view Wheel() {
 view Playhead() {
   beat = playback.sounding else return
 
-  if beat.is_tune { return }
+  if beat.is_tune() { return }
 
   <g class="playhead" style.rotate="{geometry.pulse_angle(beat.count, game.tune.size)}deg">
     <line y1="-66" y2="-352"/>
