@@ -25,7 +25,7 @@ const settings: List<Text> = [
 pub fn song(number: Number) -> Song {
   if songbook.songs.get(number - 1) is some(written) { return written }
   var rng = random.new(number)
-  title = "{pick(edit rng, subjects)} {pick(edit rng, settings)}"
+  title = draw_title(edit rng)
   loop {
     made = draft(edit rng) else continue
     if solver.par(made) >= least_par {
@@ -37,6 +37,15 @@ pub fn song(number: Number) -> Song {
     }
   }
 }
+
+// This is far quicker than composing the song.
+pub fn title_of(number: Number) -> Text {
+  if songbook.songs.get(number - 1) is some(written) { return written.title }
+  var rng = random.new(number)
+  draw_title(edit rng)
+}
+
+fn draw_title(edit rng: Rng) -> Text { "{pick(edit rng, subjects)} {pick(edit rng, settings)}" }
 
 fn draft(edit rng: Rng) -> Puzzle? {
   (pulse_count, fragment_size) = pick(edit rng, shapes)

@@ -9,6 +9,11 @@ test "a number always gives the same puzzle, and the next gives another" {
   expect song(13) == song(13) and song(13).puzzle.tune != song(14).puzzle.tune
 }
 
+test "a number's title can be had without composing its song" {
+  number = each(1, 12, 13, 14, 500, 7000, 99_999)
+  expect title_of(number) == song(number).title
+}
+
 test "a composed puzzle begins unsolved, and takes from three to five moves" (offset: u16) {
   set_time_limit(120s)
   composed = song(13 + Int(offset)).puzzle

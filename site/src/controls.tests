@@ -1,6 +1,7 @@
-import test_tabs { BrowserTab, css, open_tab, wait }
+import test_tabs { css, open_tab, wait }
 import ./helpers {
-  SilentSpeaker, low_notes, make_move, moves_line, notes_of, prompt, solve_first_puzzle,
+  SilentSpeaker, follow_hint, low_notes, make_move, moves_line, notes_of, prompt,
+  solve_first_puzzle,
 }
 import ./speaker { Speaker }
 
@@ -135,28 +136,6 @@ test "a hint to turn one ring isn't counted down by the other" {
   expect tab.count(css(".is-hinted")) == 0
   tab.click("Hint")
   expect prompt(tab) == "Turn the inner ring 5 steps counterclockwise."
-}
-
-// Does just what the hint's words say.
-fn follow_hint(tab: BrowserTab) {
-  tab.click("Hint")
-  advice = prompt(tab).replace(".", "")
-  glowing = tab.count(css(".is-hinted"))
-  match advice.words().list() {
-    ["Turn", _, ring, _, steps, _, direction] => {
-      for _ in 0..(steps.to_int() else 0) { tab.click("Turn the {ring} ring {direction}") }
-    }
-    ["Reverse", _, _, _, ring, _, number] if glowing == 1 => {
-      name = "{if ring == "outer" { "Outer" } else { "Inner" }} fragment {number}"
-      expect (tab.attribute(name, "class") else "").contains("is-hinted")
-      for _ in 0..2 { tab.press_in(name, "enter") }
-    }
-    ["Trade", _, _, _, "outer", _, outer, _, "inner", _, inner] if glowing == 2 => {
-      tab.press_in("Outer fragment {outer}", "enter")
-      tab.press_in("Inner fragment {inner}", "enter")
-    }
-    else => panic("a strange hint: {advice}")
-  }
 }
 
 test "following the hints solves a puzzle in par" {

@@ -10,6 +10,7 @@ import ./music
 import ./progress { Medal, Progress }
 import ./rings { Move }
 import ./solver
+import ./songbook
 
 // Where an unfinished puzzle was left.
 data Bookmark { moves: List<Move> = [], was_helped: Bool = false }
@@ -53,6 +54,11 @@ pub live is_veiled = @is_by_ear and not @is_solved
 pub live move_count = @attempt.moves.size
 pub live can_undo = @history.can_undo()
 pub live can_redo = @history.can_redo()
+
+pub live played_compositions = @progress.value.played_after(
+  songbook.songs.size,
+  @bookmarks.value.keys().filter(key => @bookmarks.value.get(key) != Bookmark {}),
+)
 
 pub fn medal(puzzle_number: Int) -> Medal? { @progress.value.medal(puzzle_number) }
 

@@ -53,3 +53,25 @@ pub SilentSpeaker is Speaker {
 }
 
 pub fn heading(tab: BrowserTab) -> Text { tab.texts(css(".intro h2")).join("") }
+
+// Does just what the hint's words say.
+pub fn follow_hint(tab: BrowserTab) {
+  tab.click("Hint")
+  advice = prompt(tab).replace(".", "")
+  glowing = tab.count(css(".is-hinted"))
+  match advice.words().list() {
+    ["Turn", _, ring, _, steps, _, direction] => {
+      for _ in 0..(steps.to_int() else 0) { tab.click("Turn the {ring} ring {direction}") }
+    }
+    ["Reverse", _, _, _, ring, _, number] if glowing == 1 => {
+      name = "{if ring == "outer" { "Outer" } else { "Inner" }} fragment {number}"
+      expect (tab.attribute(name, "class") else "").contains("is-hinted")
+      for _ in 0..2 { tab.press_in(name, "enter") }
+    }
+    ["Trade", _, _, _, "outer", _, outer, _, "inner", _, inner] if glowing == 2 => {
+      tab.press_in("Outer fragment {outer}", "enter")
+      tab.press_in("Inner fragment {inner}", "enter")
+    }
+    else => panic("a strange hint: {advice}")
+  }
+}

@@ -36,3 +36,30 @@ pub fn Progress.first_unsolved(self) -> Number {
 
   Number.of(number) else 1
 }
+
+// The puzzles past `last_written` that have a win or are unfinished, by rising number.
+pub fn Progress.played_after(self, last_written: Int, unfinished: [Int]) -> List<Number> {
+  claim every number: Number {
+    result.has(number)
+      == (number > last_written and (@medal(number) is not none or unfinished.has(number)))
+  }
+
+  claim every at in 1..result.size { result[at - 1] < result[at] }
+
+  saved = @medals.keys() + unfinished
+  var played = List<Number>()
+  for at, key in saved {
+    invariant every number: Number {
+      played.has(number) == (number > last_written and saved[..at].has(number))
+    }
+
+    invariant every later in 0..played.size {
+      every earlier in 0..later { played[earlier] != played[later] }
+    }
+
+    number = Number.of(key) else continue
+    if number > last_written and not played.has(number) { played.push(number) }
+  }
+
+  played.sorted()
+}

@@ -5,6 +5,8 @@ header, footer { display: flex; align-items: center; gap: 8px 14px }
 footer { flex-wrap: wrap }
 p { flex: 1 1 auto; margin: 0; color: var(--faint) }
 
+h3 { margin: 0; padding-top: 14px; border-top: 1px solid var(--edge); font-size: 1.15rem; font-weight: 500 }
+
 ol { display: grid; grid-template-columns: repeat(auto-fill, minmax(min(130px, 28%), 1fr)); gap: 8px; margin: 0; padding: 0; list-style: none }
 
 .tile {
@@ -21,6 +23,7 @@ ol { display: grid; grid-template-columns: repeat(auto-fill, minmax(min(130px, 2
   white-space: normal;
 }
 
+.tile small { color: var(--faint); line-height: 1 }
 .tile:hover { background: var(--edge) }
 .tile[aria-current="true"] { border-color: var(--gold) }
 

@@ -5,7 +5,7 @@ import ./composer { Number }
 import ./game
 import ./geometry
 import ./playback
-import ./songbook { Song, songs }
+import ./songbook { songs }
 
 pub view PuzzleList(on.close) {
   fn choose(number: Number) {
@@ -26,8 +26,8 @@ pub view PuzzleList(on.close) {
       </button>
     </header>
     <ol>
-      for index, song in songs key index {
-        <li><Tile number={index + 1} song={song} on.choose={choose(index + 1)}/></li>
+      for number in 1..=songs.size {
+        <li><Tile number={number} on.choose={choose(number)}/></li>
       }
     </ol>
     <footer>
@@ -37,14 +37,25 @@ pub view PuzzleList(on.close) {
         "Compose a new one"
       </button>
     </footer>
+    if not game.played_compositions.is_empty() {
+      <h3>"Composed puzzles"</h3>
+      <ol class="composed">
+        for number in game.played_compositions {
+          <li><Tile number={number} on.choose={choose(number)}/></li>
+        }
+      </ol>
+    }
   </dialog.Dialog>
 }
 
 // A tune that has been found shows its shape.
-view Tile(number: Number, song: Song, on.choose) {
+view Tile(number: Number, on.choose) {
+  is_composed = number > songs.size
+  title = composer.title_of(number)
+  name = if is_composed { "No. {number}, {title}" } else { title }
   medal = game.medal(number)
   standing = match medal {
-    none => ""
+    none => if is_composed { ", unfinished" } else { "" }
     some(:found) => ", found"
     some(:perfect) => ", found with a star"
   }
@@ -52,7 +63,7 @@ view Tile(number: Number, song: Song, on.choose) {
   <button
     class="plain tile"
     class.is-found={medal is not none}
-    aria-label="{song.title}{standing}"
+    aria-label="{name}{standing}"
     aria-current={game.number == number}
     on.click={on.choose()}
   >
@@ -60,12 +71,14 @@ view Tile(number: Number, song: Song, on.choose) {
       if medal is none {
         <circle r="120"/>
       } else {
-        <path d={geometry.melody_line(song.puzzle.tune)}/>
+        <path d={geometry.melody_line(composer.song(number).puzzle.tune)}/>
       }
       <text>
-        if medal == some(:perfect) { "★" } else { "{number}" }
+        if medal == some(:perfect) { "★" } else if not is_composed { "{number}" }
       </text>
     </svg>
-    {song.title}
+    if is_composed { <small>"No. {number}"</small> }
+    {title}
+    if is_composed and medal is none { <small><em>"unfinished"</em></small> }
   </button>
 }

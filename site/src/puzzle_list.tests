@@ -1,5 +1,7 @@
-import test_tabs { css, open_blank_tab, open_tab, wait }
-import ./helpers { SilentSpeaker, heading, low_notes, moves_line, notes_of, solve_first_puzzle }
+import test_tabs { BrowserTab, css, open_blank_tab, open_tab, wait }
+import ./helpers {
+  SilentSpeaker, follow_hint, heading, low_notes, moves_line, notes_of, solve_first_puzzle,
+}
 import ./speaker { Speaker }
 
 with test_tabs, Speaker = SilentSpeaker {}
@@ -126,4 +128,57 @@ test "someone who has paused isn't startled by the next puzzle" {
   tab.click("Next puzzle")
   wait(1s)
   expect Speaker.play.calls.size == before
+}
+
+fn composed_tiles(tab: BrowserTab) -> List<Text> { tab.texts(css(".composed .tile")) }
+
+test "a composed puzzle is listed once it has been played, and opens as it was left" {
+  tab = open_tab("/?puzzle=500")
+  tab.click("Puzzles")
+  expect not tab.is_visible("Composed puzzles")
+  tab.click("Close")
+  tab.click("Turn the inner ring clockwise")
+  tab.visit("/?puzzle=7000")
+  tab.visit("/?puzzle=13")
+  while not tab.is_visible("There it is.") { follow_hint(tab) }
+
+  tab.click("Puzzles")
+  expect tab.is_visible("0 of 12 found") and tab.is_visible("Composed puzzles")
+  expect composed_tiles(tab)
+    == ["No. 13 Egrets by the Shore", "No. 500 Swallows on the Hill unfinished"]
+  expect tab.is_visible("No. 13, Egrets by the Shore, found")
+
+  tab.reload()
+  tab.click("Puzzles")
+  tab.click("No. 500, Swallows on the Hill, unfinished")
+  expect heading(tab) == "No. 500 Swallows on the Hill" and moves_line(tab) == "1 move · par 3"
+  tab.click("Start over")
+  tab.click("Puzzles")
+  expect composed_tiles(tab) == ["No. 13 Egrets by the Shore"]
+}
+
+test "a hint alone lists a composed puzzle, even in another tab's open list" {
+  (first, second) = (open_tab("/"), open_tab("/?puzzle=500"))
+  first.click("Puzzles")
+  second.click("Hint")
+  expect composed_tiles(first) == ["No. 500 Swallows on the Hill unfinished"]
+}
+
+test "puzzles that were saved already are listed once each, and numbers that have none aren't" {
+  tab = open_blank_tab()
+  medals = `{"medals":[[99999,"perfect"],[12,"found"],[100000,"found"],[14,"found"]]}`
+  bookmarks =
+    `[[14,{"moves":[{"reverse":0}]}],[13,{"was_helped":true}],[4,{"was_helped":true}],[20,{}]]`
+  tab.store(:local, "third-melody.progress", medals)
+  tab.store(:local, "third-melody.bookmarks", bookmarks)
+  tab.visit("/")
+  tab.click("Puzzles")
+  expect composed_tiles(tab) == [
+    "No. 13 Egrets by the Shore unfinished",
+    "No. 14 Weavers after Rain",
+    "★ No. 99999 Swallows by the Shore",
+  ]
+
+  expect tab.is_visible("No. 99999, Swallows by the Shore, found with a star")
+  expect tab.is_visible("1 of 12 found") and tab.count(css(".is-found")) == 3
 }
