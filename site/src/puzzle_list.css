@@ -5,7 +5,7 @@ header, footer { display: flex; align-items: center; gap: 8px 14px }
 footer { flex-wrap: wrap }
 p { flex: 1 1 auto; margin: 0; color: var(--faint) }
 
-h3 { margin: 0; padding-top: 14px; border-top: 1px solid var(--edge); font-size: 1.15rem; font-weight: 500 }
+h3 { padding-block: 14px 10px; border-top: 1px solid var(--edge); font-size: 1.15rem; font-weight: 500 }
 
 ol { display: grid; grid-template-columns: repeat(auto-fill, minmax(min(130px, 28%), 1fr)); gap: 8px; margin: 0; padding: 0; list-style: none }
 
@@ -28,7 +28,8 @@ ol { display: grid; grid-template-columns: repeat(auto-fill, minmax(min(130px, 2
 .tile[aria-current="true"] { border-color: var(--gold) }
 
 .shape { width: 68px; height: 68px; fill: none; stroke: var(--faint); stroke-width: 6 }
+.composed .shape { content-visibility: auto }
 .shape circle { stroke-dasharray: 10 21.4 }
 .shape text { fill: var(--faint); stroke: none; font-size: 100px; font-weight: 400 }
-.is-found path { fill: rgb(255 209 102 / 0.14); stroke: var(--gold); stroke-width: 9 }
+.is-found :is(path, circle) { fill: rgb(255 209 102 / 0.14); stroke: var(--gold); stroke-width: 9 }
 .is-found text { fill: var(--gold) }

@@ -7,7 +7,27 @@ import ./geometry
 import ./playback
 import ./songbook { songs }
 
+// The outlines of composed tunes, which are kept for the next time that the list is opened.
+var shapes = Map<Number, Text>()
+
+fn shape_of(number: Number) -> Text? {
+  written = songs.get(number - 1) else return @shapes.get(number)
+  geometry.melody_line(written.puzzle.tune)
+}
+
 pub view PuzzleList(on.close) {
+  live won = game.played_compositions.filter(number => game.medal(number) is not none)
+
+  // Composing hundreds of tunes at once would hold up the list and the music.
+  task draw_shapes {
+    restart on @won
+
+    for number in @won.filter(it => not @shapes.has(it)) {
+      await sleep(1ms)
+      @shapes[number] = geometry.melody_line(composer.song(number).puzzle.tune)
+    }
+  }
+
   fn choose(number: Number) {
     game.open(number)
     playback.introduce_tune()
@@ -68,10 +88,10 @@ view Tile(number: Number, on.choose) {
     on.click={on.choose()}
   >
     <svg class="shape" viewBox="-160 -160 320 320" aria-hidden="true">
-      if medal is none {
-        <circle r="120"/>
+      if medal is not none and shape_of(number) is some(shape) {
+        <path d={shape}/>
       } else {
-        <path d={geometry.melody_line(composer.song(number).puzzle.tune)}/>
+        <circle r="120"/>
       }
       <text>
         if medal == some(:perfect) { "★" } else if not is_composed { "{number}" }

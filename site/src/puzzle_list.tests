@@ -182,3 +182,21 @@ test "puzzles that were saved already are listed once each, and numbers that hav
   expect tab.is_visible("No. 99999, Swallows by the Shore, found with a star")
   expect tab.is_visible("1 of 12 found") and tab.count(css(".is-found")) == 3
 }
+
+test "a list of 300 opens before their tunes are composed, with the button to compose above them" {
+  set_time_limit(2m)
+  medals = List.filled_by(300, index => "[{312 - index}, \"found\"]").join(", ")
+  tab = open_blank_tab()
+  tab.store(:local, "third-melody.progress", "\{\"medals\": [{medals}]}")
+  tab.store(:local, "third-melody.bookmarks", `[[500,{"was_helped":true}]]`)
+  tab.resize(1280, 720)
+  tab.visit("/")
+  tab.click("Puzzles")
+  expect tab.count(css(".composed .is-found")) == 300 and tab.count(css(".composed path")) == 0
+  button = tab.bounding_box("Compose a new one")
+  expect 0.0 < button.y and button.y + button.height < 720.0
+  wait(300ms)
+  expect tab.count(css(".composed path")) == 300
+  expect tab.attribute(css(".composed li:nth-child(300) path"), "d")
+    == geometry.melody_line(composer.song(312).puzzle.tune)
+}
