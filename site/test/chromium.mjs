@@ -68,13 +68,18 @@ async function openTab(send, address, prepare) {
     buttons.find(button => (button.ariaLabel ?? button.textContent) === name).click()
   }, label)
 
+  function resize(width, height) {
+    const screen = { width, height, deviceScaleFactor: 1, mobile: false }
+    return send("Emulation.setDeviceMetricsOverride", screen, sessionId)
+  }
+
   const deadline = Date.now() + 60_000
   while (await run(() => document.querySelector("#wheel") === null)) {
     if (Date.now() > deadline) throw new Error("the page never drew its wheel")
     await new Promise(resolve => setTimeout(resolve, 50))
   }
 
-  return { run, click, close: () => send("Target.closeTarget", { targetId }) }
+  return { run, click, resize, close: () => send("Target.closeTarget", { targetId }) }
 }
 
 export async function launch() {
