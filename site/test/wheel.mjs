@@ -56,3 +56,22 @@ for (const width of [1280, 390]) {
     assert.equal(tally, "4 of 15 notes in place")
   })
 }
+
+// These have loops of 18, 24, 30 and 32 pulses, which are all the lengths that there are.
+for (const title of ["Skipping Stones", "The Iron Bell", "The King’s Xylophone", "Rain on the Lake"]) {
+  test(`every digit of ${title} can be read on a phone, through trades and turns`, async () => {
+    await tab.resize(390, 720)
+    await choose(title)
+    for (let step = 0; step < 16; step++) {
+      await tab.click("Turn the inner ring clockwise")
+      for (const label of [`Outer fragment ${step % 3 + 1}`, `Inner fragment ${step % 2 + 1}`]) {
+        await tab.run(name => {
+          const click = new MouseEvent("click", { bubbles: true })
+          document.querySelector(`[aria-label="${name}"]`).dispatchEvent(click)
+        }, label)
+
+        assert.deepEqual(await unreadableDigits(), [])
+      }
+    }
+  })
+}
