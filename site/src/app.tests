@@ -1,5 +1,5 @@
 import test_tabs { css, open_tab, wait }
-import ./helpers { SilentSpeaker, low_notes, notes_of, solve_first_puzzle }
+import ./helpers { SilentSpeaker, dots, low_notes, notes_of, solve_first_puzzle }
 
 with test_tabs, Speaker = SilentSpeaker {}
 
@@ -10,10 +10,10 @@ test "the first puzzle shows its tune, both rings and the low notes that they ma
   expect tab.texts(css(".fragment.inner .low")).join("") == "445"
 
   // The inner player is eight pulses late, so their 4, 4 and 5 fall on pulses 11, 17 and 23.
-  expect tab.texts(css(".third-voice .heard")).join("") == "5345455"
-  expect tab.texts(css(".third-voice .heard.inner")).join("") == "445"
-  expect tab.texts(css(".third-voice .in-place")).join("") == "5355"
-  expect tab.texts(css(".third-voice .missing")).join("") == "445"
+  expect dots(tab, ".heard") == "5345455"
+  expect dots(tab, ".heard", only: ".inner") == "445" and tab.count(css(".stem.inner")) == 3
+  expect dots(tab, ".heard", only: ".in-place") == "5355"
+  expect dots(tab, ".missing") == "445"
   expect tab.texts(css(".roll .in-place")).join("") == "5355"
   expect tab.is_visible("4 of 7 notes in place")
 }
@@ -60,13 +60,14 @@ test "written notes are placed by their pulse and their bar" {
 
   // The tune's only 1 is on pulse 12 of 18, which is at 240 degrees, on the lowest line.
   expect tab.attribute(css(".roll g", text: "1"), "transform") == "translate(277.4 72)"
-  expect tab.attribute(css(".third-voice .heard", text: "1"), "transform")
-    == "translate(-75.3 43.5)"
-  expect (tab.attribute(css(".line"), "d") else "").contains("L -75.3 43.5 L")
+  expect tab.attribute(css(".third-voice .heard:nth-child(7)"), "transform")
+    == "translate(-76.2 44.0)"
+  expect tab.attribute(css(".stem.outer:nth-child(7)"), "transform") == "rotate(240)"
+  expect (tab.attribute(css(".line"), "d") else "").contains("L -76.2 44.0 L")
 
   // The reversed fragment has put the 4 of pulse 6 on pulse 10.
-  expect tab.attribute(css(".third-voice .missing"), "transform") == "translate(114.3 66.0)"
-  expect tab.attribute(css(".heard:not(.in-place)"), "transform") == "translate(-45.1 124.0)"
+  expect tab.attribute(css(".third-voice .missing"), "transform") == "translate(120.4 69.5)"
+  expect tab.attribute(css(".heard:not(.in-place)"), "transform") == "translate(-47.5 130.6)"
 }
 
 test "the written tune lights the right notes when it starts partway round the loop" {

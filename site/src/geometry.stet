@@ -31,7 +31,7 @@ pub table ring_radius(player: Player) -> F64 {
 }
 
 // In the middle of the wheel, a higher note is further out.
-pub fn melody_radius(bar: Bar) -> F64 { 72.0 + 15.0 * F64(bar) }
+pub fn melody_radius(bar: Bar) -> F64 { 71.0 + 17.0 * F64(bar) }
 
 pub fn pulse_angle(pulse: Int, pulse_count: Int) -> F64 { 360.0 * F64(pulse) / F64(pulse_count) }
 

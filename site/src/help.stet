@@ -28,8 +28,9 @@ pub view Help(on.close) {
       </li>
     </ul>
     <p>
-      "The middle of the wheel shows the melody that you’re making. A dashed circle is a note that the "
-      "tune still needs. Par is the fewest moves that will do. With headphones, Slow puts a player on each side."
+      "The middle of the wheel shows the melody that you’re making, with higher notes further out. "
+      "A bright dot is in place, and a dashed one is a note that the tune still needs. "
+      "Par is the fewest moves that will do. With headphones, Slow puts a player on each side."
     </p>
     <div class="wide-only"><shortcuts.Sheet commands={keys.commands}/></div>
     <p class="source">

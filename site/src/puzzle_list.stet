@@ -87,7 +87,7 @@ view Tile(number: Number, on.choose) {
     aria-current={game.number == number}
     on.click={on.choose()}
   >
-    <svg class="shape" viewBox="-160 -160 320 320" aria-hidden="true">
+    <svg class="shape" viewBox="-165 -165 330 330" aria-hidden="true">
       if medal is not none and shape_of(number) is some(shape) {
         <path d={shape}/>
       } else {

@@ -12,9 +12,14 @@
   to { scale: 2.35; stroke-width: 1 }
 }
 
-.heard circle { transition: scale 0.45s ease-out, fill 0.3s, stroke 0.3s }
+.stave { stroke: var(--faint); stroke-width: 1.2; opacity: 0.35 }
+.stem { stroke: var(--player); stroke-width: 3 }
+.missing circle { stroke-width: 2; stroke-dasharray: 4.85 3 }
+.in-place circle { stroke: var(--player) }
+
+.heard circle { stroke-width: 3; transition: scale 0.45s ease-out, fill 0.3s, stroke 0.3s }
 .is-struck circle { scale: 1.6; transition: none }
 
 /* Slowed down, the line comes apart into the two players' notes, as it does for the ear. */
 .is-slow .line { opacity: 0 }
-.is-slow .in-place circle { fill: var(--player); stroke: var(--player) }
+.is-slow .in-place circle { fill: var(--player) }

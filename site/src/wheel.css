@@ -24,9 +24,9 @@
 .cord { fill: none; stroke: var(--player); stroke-width: 1.2; opacity: 0.35 }
 
 .note rect { fill: var(--player); stroke: rgb(0 0 0 / 0.35); stroke-width: 1.5 }
-.note text { fill: var(--night); font-size: 14px; font-weight: 500 }
+.note text { fill: var(--night); font-size: 21px; font-weight: 500 }
 .note.low rect { fill: var(--gold) }
-.note.low text { font-size: 24px; font-weight: 700 }
+.note.low text { font-size: 27px; font-weight: 700 }
 
 .fragment { cursor: grab; outline: none }
 .fragment:hover .tray, .fragment[aria-pressed="true"] .tray { filter: brightness(1.35) }

@@ -96,8 +96,8 @@ view Piece(seat: Size) {
 // As on the instrument, a lower note has a longer bar.
 view Note(bar: Bar, pulse: Size, angle: F64, radius: F64) {
   is_low = music.is_low(bar) and not game.is_veiled
-  length = if game.is_veiled { 48.0 } else { 78.0 - 4.2 * F64(bar) }
-  width = if is_low { 34.0 } else { 26.0 }
+  length = if game.is_veiled { 48.0 } else { 77.0 - 3.6 * F64(bar) }
+  width = if is_low { 36.0 } else { 31.0 }
 
   <g
     class="note"

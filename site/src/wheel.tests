@@ -1,7 +1,7 @@
 // Plays puzzle 2 on the page and on a plain model, which shares no code with the game.
 import test_tabs { BrowserTab, css, open_tab, wait }
 import ./helpers {
-  SilentSpeaker, fragment_in, low_notes, make_move, moves_line, notes_of, saved_wins,
+  SilentSpeaker, dots, fragment_in, low_notes, make_move, moves_line, notes_of, saved_wins,
 }
 import ./rings { Move }
 import ./speaker { Speaker }
@@ -115,6 +115,7 @@ fn check_steps(steps: [Step]) {
     expect (saved_wins(tab) is not none) == has_won
   }
 
+  expect dots(tab, ".heard") == versions[at].tune().replace(".", "")
   expect_played(tab, versions[at])
 }
 
