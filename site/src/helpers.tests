@@ -8,7 +8,8 @@ pub fn notes_of(tab: BrowserTab, fragment: Str) -> Text {
   (tab.attribute(fragment, "aria-description") else "").replace("Bars ", "")
 }
 
-// The low notes in the middle of the wheel, from the top of the loop. Its line has 16 points to each.
+// The low notes in the middle of the wheel, from the top of the loop. Its line has 16 points to
+// each.
 pub fn low_notes(tab: BrowserTab) -> Text {
   line = tab.attribute(css(".third-voice .line"), "d") else ""
   line.split('L').list().chunks(16).map(points => bar_at(points[0])).join("")
@@ -29,7 +30,8 @@ pub fn dots(tab: BrowserTab, kind: Str, only: Str = "") -> Text {
 
 // Reads a bar from how far out its point is.
 fn bar_at(point: Str) -> Text {
-  [x, y] = point.words().list().filter_map(word => word.to_float()) else panic("{point} is no point")
+  [x, y] =
+    point.words().list().filter_map(word => word.to_float()) else panic("{point} is no point")
   line = [88.0, 105.0, 122.0, 139.0, 156.0].find(x.hypot(y).round())
   "{1 + (line else panic("{point} is off the stave"))}"
 }
