@@ -1,24 +1,41 @@
 // Finds the fewest moves that bring out a tune, for hints and for each puzzle's par.
 //
 // There are too many arrangements to search move by move. But once the turn and the tune's start
-// are chosen, each seat needs a certain pattern of low notes, and few fragments will fit it.
-import ./music { Bar, Tune }
+// are chosen, each seat needs a certain pattern of low notes. If the tune is sparse or repeats
+// itself, many fragments fit each seat, so the search drops any way of seating them that's bound to
+// take too many moves.
+import ./music { Bar }
 import ./puzzle { Puzzle }
-import ./rings { Fragment, Move, Rings }
+import ./rings { Move, Rings }
 
-// One way to finish. Seat `i` gets the fragment that's now in seat `sources[i]`.
-data Goal { steps: Int, sources: List<Size>, reversals: List<Size> }
+// A fragment's low notes and rests as the digits of a number, when read from each end.
+data Pattern { forward: Int, backward: Int }
+
+// What each seat needs, once the inner ring has turned by `steps`.
+data Placing { steps: Int, wanted: List<Pattern> }
+
+// One way to finish. Seat `i` gets the fragment that's now in seat `sources[i]`. That would take
+// `swaps` trades if any two fragments could be traded.
+data Goal { steps: Int, sources: List<Size>, reversals: List<Size>, swaps: Int = 0 }
 
 // Returns none if no arrangement of these fragments produces the tune.
 pub fn shortest_route(rings: Rings, tune: [Bar?]) -> List<Move>? {
-  // The tune may start anywhere, so turning both rings is never better than turning one.
-  beats = rings.beats()
-  goals = List
-    .filled_by(beats, i => i - (beats - 1) / 2)
-    .sorted_by(steps => steps.abs())
-    .flat_map(steps => goals_after_turn(rings, steps, tune))
-  best = try goals.min_by(goal => goal.cost())
-  best.moves(rings)
+  held = rings.fragments.map(fragment => {
+    Pattern(fragment.notes().map(bar => if music.is_low(bar) { some(bar) } else { none }))
+  })
+
+  placings = placings_of(rings, held, tune)
+  if placings.is_empty() { return none }
+  unmoved: List<Size> = List.filled_by(held.size, seat => seat)
+  var limit = 0
+  loop {
+    for placing in placings {
+      var goal = Goal { steps: placing.steps, sources: unmoved, reversals: [] }
+      if goal.fill_seats(0, placing.wanted, held, limit) { return goal.moves(rings) }
+    }
+
+    limit += 1
+  }
 }
 
 pub fn par(puzzle: Puzzle) -> Size {
@@ -26,49 +43,88 @@ pub fn par(puzzle: Puzzle) -> Size {
   route.size
 }
 
-fn goals_after_turn(rings: Rings, steps: Int, tune: [Bar?]) -> List<Goal> {
-  turned = rings.after([:turn(:inner, steps)])
-  held = rings.fragments.map(low_notes)
-  var goals = List<Goal>()
-  for start in 0..tune.size {
-    wanted = List.filled_by(held.size, seat => {
-      first = start + turned.first_pulse(seat)
-      List.filled_by(rings.fragment_size, at => tune[(first + 2 * at) % tune.size])
-    })
+fn Pattern.new(notes: [Bar?]) -> Pattern {
+  var forward = 0, backward = 0
+  for at, note in notes {
+    forward = forward * music.marked_bar + (note else 0)
+    backward = backward * music.marked_bar + (notes[notes.size - 1 - at] else 0)
+  }
 
-    if wanted.all(notes => held.has(notes) or held.has(notes.reversed())) {
-      fill_seats(Goal { steps, sources: [], reversals: [] }, wanted, held, edit goals)
+  Pattern { forward, backward }
+}
+
+// This is the same for a fragment whichever way it faces.
+fn Pattern.kind(self) -> Int { min(@forward, @backward) }
+
+// The placings that these fragments can fill, from the shortest turn to the longest.
+fn placings_of(rings: Rings, held: [Pattern], tune: [Bar?]) -> List<Placing> {
+  patterns = List.filled_by(tune.size, first => {
+    Pattern(List.filled_by(rings.fragment_size, at => tune[(first + 2 * at) % tune.size]))
+  })
+
+  kinds = held.map(pattern => pattern.kind()).sorted()
+  var placings = List<Placing>(), seen = Set<List<Pattern>>()
+
+  // The tune may start anywhere, so turning both rings is never better than turning one.
+  beats = rings.beats()
+  for steps in List.filled_by(beats, i => i - (beats - 1) / 2).sorted_by(steps => steps.abs()) {
+    turned = rings.after([:turn(:inner, steps)])
+    firsts = List.filled_by(held.size, seat => turned.first_pulse(seat))
+    for start in 0..tune.size {
+      if not firsts.all(first => kinds.has(patterns[(start + first) % tune.size].kind())) {
+        continue
+      }
+
+      wanted = firsts.map(first => patterns[(start + first) % tune.size])
+      if wanted.map(pattern => pattern.kind()).sorted() == kinds and not seen.has(wanted) {
+        seen.add(wanted)
+        placings.push(Placing { steps, wanted })
+      }
     }
   }
 
-  goals
+  placings
 }
 
-fn low_notes(fragment: Fragment) -> Tune {
-  fragment.notes().map(bar => if music.is_low(bar) { some(bar) } else { none })
-}
-
-// Adds to `goals` every way of filling the seats that `partial` hasn't reached.
-fn fill_seats(partial: Goal, wanted: [Tune], held: [Tune], edit goals: List<Goal>) {
-  seat = partial.sources.size
-  if seat == wanted.size {
-    goals.push(partial)
-    return
+// Fills the seats from `seat` on within `limit` moves, or else returns false and leaves the goal as
+// it was. The fragments that have yet to be seated are in the rest of `sources`.
+fn Goal.fill_seats(edit self, seat: Size, wanted: [Pattern], held: [Pattern], limit: Int) -> Bool {
+  if seat == wanted.size { return @cost() <= limit }
+  if @least_cost(seat, wanted, held) > limit { return false }
+  for source, pattern in held {
+    if pattern.kind() != wanted[seat].kind() { continue }
+    at = seat + (@sources[seat..].find(source) else continue)
+    is_backward = pattern != wanted[seat]
+    @sources.swap(seat, at)
+    if at != seat { @swaps += 1 }
+    if is_backward { @reversals.push(seat) }
+    if @fill_seats(seat + 1, wanted, held, limit) { return true }
+    if is_backward { _ = @reversals.pop() }
+    if at != seat { @swaps -= 1 }
+    @sources.swap(seat, at)
   }
 
-  for source, notes in held {
-    fits_as_is = notes == wanted[seat]
-    if partial.sources.has(source) { continue }
-    if not fits_as_is and notes.reversed() != wanted[seat] { continue }
-    var next = partial
-    next.sources.push(source)
-    if not fits_as_is { next.reversals.push(seat) }
-    fill_seats(next, wanted, held, edit goals)
-  }
+  false
 }
 
-fn Goal.cost(self) -> Int {
-  (if @steps == 0 { 0 } else { 1 }) + trades_needed(@sources) + @reversals.size
+// However the seats past the first `filled` are filled, the goal will cost this much or more. A
+// swap mends two misfits at most, and only a reversal mends a pattern that no fragment has as it
+// is.
+fn Goal.least_cost(self, filled: Size, wanted: [Pattern], held: [Pattern]) -> Int {
+  var misfits = 0, lacking: List<Pattern> = wanted[filled..]
+  for seat in filled..wanted.size {
+    pattern = held[@sources[seat]]
+    if pattern.kind() != wanted[seat].kind() { misfits += 1 }
+    if lacking.find(pattern) is some(at) { _ = lacking.swap_remove(at) }
+  }
+
+  @turns() + @swaps + misfits.ceil_div(2) + @reversals.size + lacking.size
+}
+
+fn Goal.cost(self) -> Int { @turns() + trades_needed(@sources) + @reversals.size }
+
+fn Goal.turns(self) -> Int {
+  if @steps == 0 { 0 } else { 1 }
 }
 
 fn Goal.moves(self, rings: Rings) -> List<Move> {

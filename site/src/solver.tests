@@ -1,3 +1,6 @@
+import random
+import ./composer
+import ./music { Tune }
 import ./songbook
 
 fn route_of(rings: Rings, tune: [Bar?]) -> List<Move> {
@@ -68,4 +71,73 @@ test "a swap within one ring takes three trades, and one within each takes four"
 test "there's no route to a tune whose notes the rings don't have" {
   rings = puzzle.hide(music.read_tune("1..2"), [9], 1)
   expect shortest_route(rings, music.read_tune("1..3")) is none
+}
+
+// This slow model tries every way of seating the fragments, and takes the first of the cheapest.
+fn route_by_every_seating(rings: Rings, tune: [Bar?]) -> List<Move>? {
+  beats = rings.beats()
+  held: List<Tune> = rings.fragments.map(fragment => {
+    fragment.notes().map(bar => if bar < 6 { some(bar) } else { none })
+  })
+
+  var goals = List<Goal>()
+  for steps in List.filled_by(beats, i => i - (beats - 1) / 2).sorted_by(steps => steps.abs()) {
+    turned = rings.after([:turn(:inner, steps)])
+    for start in 0..tune.size {
+      wanted = List.filled_by(held.size, seat => {
+        first = start + turned.first_pulse(seat)
+        List.filled_by(rings.fragment_size, at => tune[(first + 2 * at) % tune.size])
+      })
+
+      if wanted.all(notes => held.has(notes) or held.has(notes.reversed())) {
+        add_seatings(Goal { steps, sources: [], reversals: [] }, wanted, held, edit goals)
+      }
+    }
+  }
+
+  best = try goals.min_by(goal => goal.cost())
+  best.moves(rings)
+}
+
+fn add_seatings(partial: Goal, wanted: [Tune], held: [Tune], edit goals: List<Goal>) {
+  seat = partial.sources.size
+  if seat == wanted.size { return goals.push(partial) }
+  for source, notes in held {
+    fits_as_is = notes == wanted[seat]
+    if partial.sources.has(source) { continue }
+    if not fits_as_is and notes.reversed() != wanted[seat] { continue }
+    var next = partial
+    next.sources.push(source)
+    if not fits_as_is { next.reversals.push(seat) }
+    add_seatings(next, wanted, held, edit goals)
+  }
+}
+
+fn muddled(rings: Rings, seed: Int) -> Rings {
+  var rng = random.new(seed)
+  moves = every_move(rings)
+  rings.after(List.filled_by(rng.below(30), _ => moves[rng.below(moves.size)]))
+}
+
+test "a numbered puzzle's hints are those that trying every seating gives" (number: u8, seed: u32) {
+  set_time_limit(120s)
+  given = composer.song(1 + number % 24).puzzle
+  rings = muddled(given.start, seed)
+  expect shortest_route(rings, given.tune) == route_by_every_seating(rings, given.tune)
+}
+
+test "so are those of a tune in which many fragments are alike" (seed: u32) {
+  set_time_limit(120s)
+  var rng = random.new(seed)
+  symbols = ["3.", "3...", "3333.", "34..."][rng.below(4)]
+  tune =
+    music.read_tune(List.filled_by(18, _ => "{Char(symbols[rng.below(symbols.size)])}").join(""))
+  rings = muddled(puzzle.hide(tune, [9, 10], 3), seed)
+  expect shortest_route(rings, tune) == route_by_every_seating(rings, tune)
+}
+
+test "ten fragments that are nearly all alike are solved without trying every seating" {
+  tune = music.read_tune(each("3..4" + ".".repeat(26), "33....".repeat(5), "3".repeat(28) + ".."))
+  rings = muddled(puzzle.hide(tune, [9, 10], 3), each(1..=10))
+  expect music.produces(rings.after(route_of(rings, tune)).strokes(), tune)
 }
