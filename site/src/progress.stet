@@ -63,3 +63,14 @@ pub fn Progress.played_after(self, last_written: Int, unfinished: [Int]) -> List
 
   played.sorted()
 }
+
+// The first number from `drawn` on that isn't listed, or `drawn` itself if there's none.
+pub fn first_unlisted(drawn: Number, listed: [Number]) -> Number {
+  claim result >= drawn
+  claim not listed.has(result) or every later: Number { later < drawn or listed.has(later) }
+
+  var number = drawn
+  while listed.has(number) { number = Number.of(number + 1) else return drawn }
+
+  number
+}

@@ -5,6 +5,7 @@ import ./composer { Number }
 import ./game
 import ./geometry
 import ./playback
+import ./progress
 import ./songbook { songs }
 
 // The outlines of composed tunes, which are kept for the next time that the list is opened.
@@ -34,6 +35,10 @@ pub view PuzzleList(on.close) {
     on.close()
   }
 
+  fn compose() {
+    choose(progress.first_unlisted(songs.size + 1 + Random.below(9000), game.played_compositions))
+  }
+
   found =
     List.filled_by(songs.size, index => index + 1).count(number => game.medal(number) is not none)
 
@@ -52,7 +57,7 @@ pub view PuzzleList(on.close) {
     </ol>
     <footer>
       <p>"A star is for finding a tune in the fewest moves, with no hint."</p>
-      <button on.click={choose(songs.size + 1 + Random.below(9000))}>
+      <button on.click={compose()}>
         <Icon name={icons.sparkles}/>
         "Compose a new one"
       </button>

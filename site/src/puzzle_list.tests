@@ -72,6 +72,12 @@ test "composing again gives another puzzle" {
   expect addresses.size == 3
 }
 
+test "a number that's drawn gives way to the next one that isn't listed" {
+  expect progress.first_unlisted(13, [14]) == 13
+  expect progress.first_unlisted(13, [13, 14, 16]) == 15
+  expect progress.first_unlisted(99_998, [99_998, 99_999]) == 99_998
+}
+
 test "an address that was shared opens the puzzle that it always has" {
   tab = open_tab("/?puzzle=500")
   expect heading(tab) == "No. 500 Swallows on the Hill"

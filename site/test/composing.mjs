@@ -1,0 +1,32 @@
+#!/usr/bin/env node
+// Presses "Compose a new one" in the built page, with a draw that's the same each time. A page test
+// can't choose the page's random numbers.
+import assert from "node:assert/strict"
+import { after, test } from "node:test"
+import { launch } from "./chromium.mjs"
+
+const browser = await launch()
+after(() => browser.close())
+
+async function composeAfter(prepare) {
+  const tab = await browser.open(`() => {
+    crypto.getRandomValues = array => array.fill(2 ** 31);
+    (${prepare})()
+  }`)
+
+  await tab.click("Puzzles")
+  await tab.click("Compose a new one")
+  const query = await tab.run(() => location.search)
+  await tab.close()
+  return Number(new URLSearchParams(query).get("puzzle"))
+}
+
+test("composing skips the numbers that are listed, whether they're won or unfinished", async () => {
+  const drawn = await composeAfter(() => {})
+  const composed = await composeAfter(`() => {
+    localStorage["third-melody.progress"] = '{"medals":[[${drawn},"found"]]}'
+    localStorage["third-melody.bookmarks"] = '[[${drawn + 1},{"was_helped":true}]]'
+  }`)
+
+  assert.equal(composed, drawn + 2)
+})
