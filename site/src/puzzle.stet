@@ -3,7 +3,7 @@ import ./layout { Layout, can_reach, replayed }
 import ./music { Bar, Tune }
 import ./rings { Move, Rings }
 
-// Only `Puzzle.new` can make one, so every puzzle keeps these claims, wherever it comes from.
+// Only this file can make one, so every puzzle keeps these claims, wherever it comes from.
 pub type Puzzle { pub readonly tune: Tune, pub readonly start: Rings }
   // No puzzle begins in an arrangement that already produces its tune.
   claim not music.hides(@start.strokes(), @tune)
@@ -45,6 +45,18 @@ pub fn Puzzle.new(take tune: Tune, answer: Rings, scramble: [Move]) -> Puzzle? {
   proof layout.reaches_itself(answer.layout())
   proof layout.moves_can_be_undone(answer.layout(), scramble, answer.layout())
   if music.produces(start.strokes(), tune) { return none }
+  if not (has_note_on(tune, parity: 0) and has_note_on(tune, parity: 1)) { return none }
+  Puzzle { tune, start }
+}
+
+// Returns none if the start plays the tune, or the route doesn't lead to it, or one player has it all.
+pub fn Puzzle.from_start(take tune: Tune, take start: Rings, route: [Move]) -> Puzzle? {
+  claim (result is not none) == (music.hides(start.after(route).strokes(), tune)
+    and not music.hides(start.strokes(), tune) and not is_one_sided(tune))
+  claim if result is some(made) { made.tune == tune and made.start == start }
+
+  answer = start.after(route)
+  if music.produces(start.strokes(), tune) or not music.produces(answer.strokes(), tune) { return none }
   if not (has_note_on(tune, parity: 0) and has_note_on(tune, parity: 1)) { return none }
   Puzzle { tune, start }
 }
