@@ -66,7 +66,7 @@ spec fn is_one_sided(tune: [Bar?]) -> Bool {
     or (every pulse, note in tune { pulse % 2 == 1 or note is none })
 }
 
-fn has_note_on(tune: [Bar?], parity: Int) -> Bool {
+pub fn has_note_on(tune: [Bar?], parity: Int) -> Bool {
   claim result == any pulse in 0..tune.size { pulse % 2 == parity and tune[pulse] is not none }
 
   for pulse, note in tune {
