@@ -61,7 +61,12 @@ main > * { grid-column: 2 }
 .move-bar { grid-row: 4 }
 .intro h2 { font-size: 2rem; font-weight: 500; line-height: 1.2 }
 .intro small { margin-inline-end: 4px; color: var(--gold); font-size: 0.55em; font-style: italic }
+.intro bdi { display: block; overflow: clip; overflow-wrap: anywhere; white-space: pre-wrap }
 .intro > p { min-height: 3em; color: var(--faint) }
+
+main.damaged { display: flex; flex-direction: column; align-items: center; justify-content: center; gap: 16px; min-height: 70dvh; text-align: center }
+.damaged h2 { font-size: 2rem; font-weight: 500 }
+.damaged p { max-width: 28em; color: var(--faint) }
 
 .panel { display: grid; gap: 8px; padding: 12px 16px; border: 1px solid var(--edge); border-radius: 16px; background: var(--panel) }
 .panel > :is(header, footer) { display: flex; align-items: center; justify-content: space-between; gap: 6px 10px; flex-wrap: wrap }

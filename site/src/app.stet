@@ -20,7 +20,7 @@ view Page() {
     class="page dark"
     role="presentation"
     on.click={Speaker.wake()}
-    on.keydown={keys.press(event)}
+    on.keydown={if not game.is_damaged { keys.press(event) }}
   >
     <header class="masthead">
       <h1>"The Third Melody"</h1>
@@ -33,22 +33,41 @@ view Page() {
         </button>
       </nav>
     </header>
-    <main>
-      <section class="intro">
-        <h2><small>"No. {game.number}"</small>" {game.song.title}"</h2>
-        <p>{game.song.tip}</p>
-      </section>
-      <TuneCard/>
-      <section class="stage" aria-label="The rings">
-        <Wheel/>
-        <RingControls/>
-        <Prompt/>
-      </section>
-      <MoveBar/>
-      <PlayersCard/>
-    </main>
+    if game.is_damaged { <DamagedLink on.list={@shows_puzzles = true}/> } else { <Board/> }
     <tooltips.Tooltips/>
     if @shows_help { <Help on.close={@shows_help = false}/> }
     if @shows_puzzles { <PuzzleList on.close={@shows_puzzles = false}/> }
   </div>
+}
+
+view Board() {
+  <main>
+    <section class="intro">
+      <h2>
+        match game.address {
+          :numbered(number) => { <small>"No. {number}"</small>" {game.song.title}" }
+          :handmade(_) => <bdi>{game.song.title}</bdi>
+        }
+      </h2>
+      <p>{game.song.tip}</p>
+    </section>
+    <TuneCard/>
+    <section class="stage" aria-label="The rings">
+      <Wheel/>
+      <RingControls/>
+      <Prompt/>
+    </section>
+    <MoveBar/>
+    <PlayersCard/>
+  </main>
+}
+
+view DamagedLink(on.list) {
+  <main class="damaged">
+    <h2>"This link is damaged"</h2>
+    <p role="alert">
+      "It may have been cut short or changed on its way. Ask for it again, or choose another puzzle."
+    </p>
+    <button class="primary" on.click={on.list()}>"See the list of puzzles"</button>
+  </main>
 }

@@ -1,8 +1,13 @@
 // One try at a puzzle: the rings as they are now, and the moves that led there.
+import json { Json }
 import ./layout { is_legal, moved, replayed }
 import ./music
 import ./puzzle { Puzzle }
 import ./rings { Move, Rings }
+
+// Where an unfinished puzzle was left.
+pub data Bookmark { moves: List<Move> = [], was_helped: Bool = false }
+pub Bookmark is Json
 
 pub type Attempt { start: Rings, pub readonly rings: Rings, pub readonly moves: List<Move> = [] }
   // The moves that are counted lead to the rings that are shown, so none of them is free.

@@ -1,27 +1,30 @@
 // The puzzle that's open, and what has been done to it.
-import json { Json }
 import router
 import storage
 import extra/undo
-import ./attempt { Attempt }
+import ./address { Address }
+import ./attempt { Attempt, Bookmark }
 import ./composer { Number }
 import ./likeness { Likeness }
 import ./music
 import ./progress { Medal, Progress }
 import ./rings { Move }
+import ./shelf { Shelf }
 import ./solver
 import ./songbook
 
-// Where an unfinished puzzle was left.
-data Bookmark { moves: List<Move> = [], was_helped: Bool = false }
-Bookmark is Json
-
 live bookmarks = storage.slot("third-melody.bookmarks", Map<Int, Bookmark>())
 live progress = storage.slot("third-melody.progress", Progress())
+live shelf = storage.slot("third-melody.handmade", Shelf())
 live by_ear = storage.slot("third-melody.by-ear", false)
 
-pub var number: Number = number_in_address() else @progress.value.first_unsolved()
-pub var song = composer.song(@number)
+pub var address: Address = address_asked_for() else :numbered(@progress.value.first_unsolved())
+live song_at_address = @address.song()
+pub live is_damaged = @song_at_address is none
+
+// A damaged link has no song, so one stands in that's never shown or played.
+pub live song = @song_at_address else songbook.songs[0]
+
 var attempt = Attempt.resume(@song.puzzle, bookmark().moves)
 var history = undo.History<Attempt>.new()
 
@@ -64,27 +67,36 @@ pub fn medal(puzzle_number: Int) -> Medal? { @progress.value.medal(puzzle_number
 
 pub fn set_by_ear(is_on: Bool) { @by_ear.set(is_on) }
 
-fn number_in_address() -> Number? { Number.of(try router.query("puzzle")?.to_int()) }
+fn address_asked_for() -> Address? {
+  if router.query("handmade") is some(code) { return :handmade(code) }
+  :numbered(try Number.of(try router.query("puzzle")?.to_int()))
+}
 
-fn bookmark() -> Bookmark { @bookmarks.value.get(@number) else Bookmark {} }
+fn bookmark() -> Bookmark {
+  match @address {
+    :numbered(number) => @bookmarks.value.get(number) else Bookmark {}
+    :handmade(code) => @shelf.value.record(code).bookmark
+  }
+}
 
 // A win clears the bookmark, so the puzzle can be played again for a star.
 fn save_bookmark() {
-  key = @number
   place = if @is_solved {
     Bookmark {}
   } else {
     Bookmark { moves: @attempt.moves, was_helped: @was_helped }
   }
 
-  @bookmarks.change(it => {
-    if place == Bookmark {} { _ = it.swap_remove(key) } else { it[key] = place }
-  })
+  match @address {
+    :numbered(number) => @bookmarks.change(it => {
+      if place == Bookmark {} { _ = it.swap_remove(number) } else { it[number] = place }
+    })
+    :handmade(code) => @shelf.change(it => it.mark(code, place))
+  }
 }
 
-pub fn open(chosen: Number) {
-  @number = chosen
-  @song = composer.song(chosen)
+pub fn open(chosen: Address) {
+  @address = chosen
   @attempt = Attempt.resume(@song.puzzle, bookmark().moves)
   @history.clear()
   @has_moved = false
@@ -93,18 +105,26 @@ pub fn open(chosen: Number) {
   put_down()
 }
 
-task keep_number_in_address {
-  restart on @number
+task keep_address {
+  restart on @address
 
-  router.replace("?puzzle={@number}")
+  router.replace(@address.query())
 }
 
-pub fn open_next() { open(Number.of(@number + 1) else 1) }
+pub fn open_next() {
+  open(:numbered(match @address {
+    :numbered(number) => Number.of(number + 1) else 1
+    :handmade(_) => @progress.value.first_unsolved()
+  }))
+}
 
 pub fn play(move: Move) {
   @history.change(edit @attempt, it => it.play(move))
-  settle(hint: if @is_solved { none } else { hint_after(move) })
+
+  // The win is saved before the bookmark is cleared, so a handmade puzzle keeps its place in the
+  // list.
   if @is_solved { record_win() }
+  settle(hint: if @is_solved { none } else { hint_after(move) })
 }
 
 // Follows every change to the attempt.
@@ -142,9 +162,11 @@ pub fn is_hinted(seat: Size) -> Bool {
 }
 
 fn record_win() {
-  solved = @number
   earned: Medal = if @move_count == @par and not @was_helped { :perfect } else { :found }
-  @progress.change(it => it.award(solved, earned))
+  match @address {
+    :numbered(number) => @progress.change(it => it.award(number, earned))
+    :handmade(code) => @shelf.change(it => it.award(code, earned))
+  }
 }
 
 // Picks a fragment up. If one is up already, it's reversed by a second press, or traded by a press

@@ -1,6 +1,10 @@
 import test_tabs { BrowserTab, css }
+import ./hider
+import ./music
+import ./recipe { Par, Recipe }
 import ./rings { Move }
 import ./score { Tone }
+import ./solver
 import ./speaker { Speaker }
 
 // The bars of one fragment, in the order that they're played.
@@ -99,4 +103,28 @@ pub fn follow_hint(tab: BrowserTab) {
     }
     else => panic("a strange hint: {advice}")
   }
+}
+
+pub const lamb = "5..4..3..4..5..5..5....."
+
+pub fn lamb_recipe(title: Str, par: Par) -> Recipe {
+  hider.hide(title, music.read_tune(lamb), par, 1) catch _ { panic("Lamb can be hidden") }
+}
+
+pub fn link_to(recipe: Recipe) -> Text { "/?handmade={recipe.code()}" }
+
+// Solves the handmade puzzle that's open, from its start, in par and with no hint.
+pub fn win_handmade(tab: BrowserTab) {
+  recipe = Recipe.from_code(tab.address().replace("/?handmade=", "")) else panic("it has no code")
+  route = solver.shortest_route(recipe.start(), recipe.tune) else panic("there's no route")
+  for move in route { make_move(tab, move) }
+}
+
+// The tune to find, with a dot for each rest.
+pub fn tune_to_find(tab: BrowserTab) -> Text {
+  tab.name_of(css(".roll")).replace("Bars ", "").replace("rest", ".").replace(", ", "")
+}
+
+pub fn all_that_is_saved(tab: BrowserTab) -> List<(Text, Text?)> {
+  tab.stored_keys(:local).sorted().map(key => (key, tab.stored(:local, key)))
 }

@@ -97,7 +97,7 @@ fn wanted_pace() -> F64 {
 }
 
 task perform {
-  restart on @mode, game.number
+  restart on @mode, game.address
 
   @sounding = none
 

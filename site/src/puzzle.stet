@@ -49,14 +49,20 @@ pub fn Puzzle.new(take tune: Tune, answer: Rings, scramble: [Move]) -> Puzzle? {
   Puzzle { tune, start }
 }
 
-// Returns none if the start plays the tune, or the route doesn't lead to it, or one player has it all.
+// Returns none if the start plays the tune, or the route doesn't lead to it, or one player has it
+// all.
 pub fn Puzzle.from_start(take tune: Tune, take start: Rings, route: [Move]) -> Puzzle? {
-  claim (result is not none) == (music.hides(start.after(route).strokes(), tune)
-    and not music.hides(start.strokes(), tune) and not is_one_sided(tune))
+  claim (result is not none)
+    == (music.hides(start.after(route).strokes(), tune)
+      and not music.hides(start.strokes(), tune)
+      and not is_one_sided(tune))
   claim if result is some(made) { made.tune == tune and made.start == start }
 
   answer = start.after(route)
-  if music.produces(start.strokes(), tune) or not music.produces(answer.strokes(), tune) { return none }
+  if music.produces(start.strokes(), tune) or not music.produces(answer.strokes(), tune) {
+    return none
+  }
+
   if not (has_note_on(tune, parity: 0) and has_note_on(tune, parity: 1)) { return none }
   Puzzle { tune, start }
 }

@@ -30,7 +30,7 @@ pub view PuzzleList(on.close) {
   }
 
   fn choose(number: Number) {
-    game.open(number)
+    game.open(:numbered(number))
     playback.introduce_tune()
     on.close()
   }
@@ -89,7 +89,7 @@ view Tile(number: Number, on.choose) {
     class="plain tile"
     class.is-found={medal is not none}
     aria-label="{name}{standing}"
-    aria-current={game.number == number}
+    aria-current={game.address == :numbered(number)}
     on.click={on.choose()}
   >
     <svg class="shape" viewBox="-165 -165 330 330" aria-hidden="true">

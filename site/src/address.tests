@@ -1,0 +1,94 @@
+import test_tabs { css, open_blank_tab, open_tab, wait }
+import ./helpers {
+  SilentSpeaker, all_that_is_saved, follow_hint, heading, lamb, lamb_recipe, link_to, make_move,
+  moves_line, prompt, saved_wins, solve_first_puzzle, tune_to_find, win_handmade,
+}
+import ./speaker { Speaker }
+
+with test_tabs, Speaker = SilentSpeaker {}
+
+const title = "Für Aiko & 友 #1 <b>?"
+
+test "a link opens its puzzle, with its title and no number, and saves nothing" {
+  link = link_to(lamb_recipe(title, 4))
+  tab = open_tab(link)
+  expect heading(tab) == title and tune_to_find(tab) == lamb and tab.address() == link
+  expect moves_line(tab) == "0 moves · par 4" and all_that_is_saved(tab).is_empty()
+  win_handmade(tab)
+  expect prompt(tab) == "There it is. Found in 4 moves, the fewest possible."
+  expect saved_wins(tab) is none
+}
+
+test "each link has its own moves and hint, even with the same tune and title" {
+  (first, second) = (link_to(lamb_recipe("A", 2)), link_to(lamb_recipe("A", 3)))
+  tab = open_tab(first)
+  tab.click("Hint")
+  tab.visit(second)
+  make_move(tab, :reverse(0))
+  tab.visit("/?puzzle=1")
+  expect moves_line(tab) == "0 moves · par 1"
+  tab.visit(first)
+  expect moves_line(tab) == "0 moves · par 2"
+  win_handmade(tab)
+  expect prompt(tab) == "There it is. Found in 2 moves, with help."
+  tab.visit(second)
+  expect moves_line(tab) == "1 move · par 3"
+  tab.click("Start over")
+  win_handmade(tab)
+  expect prompt(tab) == "There it is. Found in 3 moves, the fewest possible."
+}
+
+test "two tabs keep each other's moves on handmade puzzles" {
+  first = open_tab(link_to(lamb_recipe("A", 4)))
+  second = open_tab(link_to(lamb_recipe("B", 4)))
+  make_move(first, :reverse(0))
+  make_move(second, :trade(0, 4))
+  make_move(first, :reverse(1))
+  for tab in [first, second] { tab.reload() }
+
+  expect (moves_line(first), moves_line(second)) == ("2 moves · par 4", "1 move · par 4")
+}
+
+test "after a handmade puzzle, the next is the first numbered one that's unsolved" {
+  tab = open_blank_tab()
+  tab.store(:local, "third-melody.progress", `{"medals":[[1,"found"],[3,"found"]]}`)
+  tab.visit(link_to(lamb_recipe("A", 1)))
+  follow_hint(tab)
+  tab.click("Next puzzle")
+  expect heading(tab) == "No. 2 Skipping Stones" and tab.address() == "/?puzzle=2"
+}
+
+test "a link that's damaged or forged says so, offers the list, and changes nothing that's saved" {
+  honest = lamb_recipe(title, 4)
+  link = link_to(honest)
+  tab = open_tab("/")
+  solve_first_puzzle(tab)
+  tab.visit(link)
+  make_move(tab, :reverse(0))
+  saved = all_that_is_saved(tab)
+  changed = ["A", "#", "&", "%", "é"].map(it => "{link[..30]}{it}{link[31..]}")
+  forged = [link_to(Recipe { ..honest, par: 3 }), link_to(Recipe { ..honest, title: "" })]
+  for damaged in changed + forged + [link[..link.size - 1], "/?handmade="] {
+    tab.visit(damaged)
+    expect tab.is_visible("This link is damaged") and tab.count(css("#wheel")) == 0
+  }
+
+  tones = Speaker.play.calls.size
+  for key in "a a a a h p t".words() { tab.press(key) }
+  wait(1s)
+  tab.reload()
+  tab.click("See the list of puzzles")
+  expect all_that_is_saved(tab) == saved and Speaker.play.calls.size == tones
+  expect tab.count(css(".tile[aria-current=true]")) == 0
+  tab.click("The Ferry")
+  expect heading(tab) == "No. 3 The Ferry" and tab.address() == "/?puzzle=3"
+}
+
+test "whichever character of a code is changed, it has no song" {
+  code = lamb_recipe(title, 4).code()
+  expect Address.handmade(code).song()?.title == title
+  for at in 0..code.size {
+    other = if code[at] == 'a' { "A" } else { "a" }
+    expect Address.handmade("{code[..at]}{other}{code[at + 1..]}").song() is none
+  }
+}
