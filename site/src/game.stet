@@ -15,7 +15,7 @@ import ./songbook
 
 live bookmarks = storage.slot("third-melody.bookmarks", Map<Int, Bookmark>())
 live progress = storage.slot("third-melody.progress", Progress())
-live shelf = storage.slot("third-melody.handmade", Shelf())
+live handmade = storage.slot("third-melody.handmade", Shelf())
 live by_ear = storage.slot("third-melody.by-ear", false)
 
 pub var address: Address = address_asked_for() else :numbered(@progress.value.first_unsolved())
@@ -63,6 +63,8 @@ pub live played_compositions = @progress.value.played_after(
   @bookmarks.value.keys().filter(key => @bookmarks.value.get(key) != Bookmark {}),
 )
 
+pub live shelf = @handmade.value
+
 pub fn medal(puzzle_number: Int) -> Medal? { @progress.value.medal(puzzle_number) }
 
 pub fn set_by_ear(is_on: Bool) { @by_ear.set(is_on) }
@@ -75,7 +77,7 @@ fn address_asked_for() -> Address? {
 fn bookmark() -> Bookmark {
   match @address {
     :numbered(number) => @bookmarks.value.get(number) else Bookmark {}
-    :handmade(code) => @shelf.value.record(code).bookmark
+    :handmade(code) => @handmade.value.record(code).bookmark
   }
 }
 
@@ -91,7 +93,7 @@ fn save_bookmark() {
     :numbered(number) => @bookmarks.change(it => {
       if place == Bookmark {} { _ = it.swap_remove(number) } else { it[number] = place }
     })
-    :handmade(code) => @shelf.change(it => it.mark(code, place))
+    :handmade(code) => @handmade.change(it => it.mark(code, place))
   }
 }
 
@@ -165,7 +167,7 @@ fn record_win() {
   earned: Medal = if @move_count == @par and not @was_helped { :perfect } else { :found }
   match @address {
     :numbered(number) => @progress.change(it => it.award(number, earned))
-    :handmade(code) => @shelf.change(it => it.award(code, earned))
+    :handmade(code) => @handmade.change(it => it.award(code, earned))
   }
 }
 

@@ -128,3 +128,12 @@ pub fn tune_to_find(tab: BrowserTab) -> Text {
 pub fn all_that_is_saved(tab: BrowserTab) -> List<(Text, Text?)> {
   tab.stored_keys(:local).sorted().map(key => (key, tab.stored(:local, key)))
 }
+
+// Opens the list to read them, and closes it again.
+pub fn handmade_tiles(tab: BrowserTab) -> List<Text> {
+  tab.click("Puzzles")
+  tiles = tab.texts(css(".handmade .tile"))
+  expect tab.is_visible("Handmade") == not tiles.is_empty()
+  tab.click("Close")
+  tiles
+}

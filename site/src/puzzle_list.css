@@ -23,12 +23,13 @@ ol { display: grid; grid-template-columns: repeat(auto-fill, minmax(min(130px, 2
   white-space: normal;
 }
 
+.tile bdi { max-width: 100%; overflow: clip; overflow-wrap: anywhere; white-space: pre-wrap }
 .tile small { color: var(--faint); line-height: 1 }
 .tile:hover { background: var(--edge) }
 .tile[aria-current="true"] { border-color: var(--gold) }
 
 .shape { width: 68px; height: 68px; fill: none; stroke: var(--faint); stroke-width: 6 }
-.composed .shape { content-visibility: auto }
+:is(.handmade, .composed) .shape { content-visibility: auto }
 .shape circle { stroke-dasharray: 10 21.4 }
 .shape text { fill: var(--faint); stroke: none; font-size: 100px; font-weight: 400 }
 .is-found :is(path, circle) { fill: rgb(255 209 102 / 0.14); stroke: var(--gold); stroke-width: 9 }

@@ -1,11 +1,14 @@
 // The dialog in which to choose a puzzle.
 import icons { Icon }
 import widgets/dialog
+import ./address { Address }
+import ./attempt { Bookmark }
 import ./composer { Number }
 import ./game
 import ./geometry
 import ./playback
-import ./progress
+import ./progress { Medal }
+import ./recipe { Recipe }
 import ./songbook { songs }
 
 // The outlines of composed tunes, which are kept for the next time that the list is opened.
@@ -18,6 +21,8 @@ fn shape_of(number: Number) -> Text? {
 
 pub view PuzzleList(on.close) {
   live won = game.played_compositions.filter(number => game.medal(number) is not none)
+  live handmade =
+    game.shelf.listed().filter_map(code => Recipe.from_code(code).map(it => (code, it)))
 
   // Composing hundreds of tunes at once would hold up the list and the music.
   task draw_shapes {
@@ -29,14 +34,15 @@ pub view PuzzleList(on.close) {
     }
   }
 
-  fn choose(number: Number) {
-    game.open(:numbered(number))
+  fn choose(address: Address) {
+    game.open(address)
     playback.introduce_tune()
     on.close()
   }
 
   fn compose() {
-    choose(progress.first_unlisted(songs.size + 1 + Random.below(9000), game.played_compositions))
+    drawn = songs.size + 1 + Random.below(9000)
+    choose(:numbered(progress.first_unlisted(drawn, game.played_compositions)))
   }
 
   found =
@@ -52,7 +58,7 @@ pub view PuzzleList(on.close) {
     </header>
     <ol>
       for number in 1..=songs.size {
-        <li><Tile number={number} on.choose={choose(number)}/></li>
+        <li><NumberedTile number={number} on.choose={choose(:numbered(number))}/></li>
       }
     </ol>
     <footer>
@@ -62,25 +68,73 @@ pub view PuzzleList(on.close) {
         "Compose a new one"
       </button>
     </footer>
+    if not @handmade.is_empty() {
+      <h3>"Handmade"</h3>
+      <ol class="handmade">
+        for (code, recipe) in @handmade key code {
+          <li><HandmadeTile code={code} recipe={recipe} on.choose={choose(:handmade(code))}/></li>
+        }
+      </ol>
+    }
     if not game.played_compositions.is_empty() {
       <h3>"Composed puzzles"</h3>
       <ol class="composed">
         for number in game.played_compositions {
-          <li><Tile number={number} on.choose={choose(number)}/></li>
+          <li><NumberedTile number={number} on.choose={choose(:numbered(number))}/></li>
         }
       </ol>
     }
   </dialog.Dialog>
 }
 
-// A tune that has been found shows its shape.
-view Tile(number: Number, on.choose) {
+view NumberedTile(number: Number, on.choose) {
   is_composed = number > songs.size
   title = composer.title_of(number)
-  name = if is_composed { "No. {number}, {title}" } else { title }
   medal = game.medal(number)
+
+  <Tile
+    address={:numbered(number)}
+    name={if is_composed { "No. {number}, {title}" } else { title }}
+    badge={if is_composed { "" } else { "{number}" }}
+    medal={medal}
+    shape={if medal is none { none } else { shape_of(number) }}
+    until_won={if is_composed { some("unfinished") } else { none }}
+    on.choose={on.choose()}
+  >
+    if is_composed { <small>"No. {number}"</small> }
+    {title}
+  </Tile>
+}
+
+view HandmadeTile(code: Text, recipe: Recipe, on.choose) {
+  record = game.shelf.record(code)
+
+  <Tile
+    address={:handmade(code)}
+    name="{recipe.title}, par {recipe.par}"
+    medal={record.medal}
+    shape={record.medal.map(_ => geometry.melody_line(recipe.tune))}
+    until_won={if record.bookmark == Bookmark {} { "yours" } else { "unfinished" }}
+    on.choose={on.choose()}
+  >
+    <bdi>{recipe.title}</bdi>
+    <small>"par {recipe.par}"</small>
+  </Tile>
+}
+
+// A tune that has been found shows its shape.
+view Tile(
+  address: Address,
+  name: Text,
+  badge: Text = "",
+  medal: Medal?,
+  shape: Text?,
+  until_won: Text?,
+  children: view(),
+  on.choose,
+) {
   standing = match medal {
-    none => if is_composed { ", unfinished" } else { "" }
+    none => until_won.map(word => ", {word}") else ""
     some(:found) => ", found"
     some(:perfect) => ", found with a star"
   }
@@ -89,21 +143,16 @@ view Tile(number: Number, on.choose) {
     class="plain tile"
     class.is-found={medal is not none}
     aria-label="{name}{standing}"
-    aria-current={game.address == :numbered(number)}
+    aria-current={game.address == address}
     on.click={on.choose()}
   >
     <svg class="shape" viewBox="-165 -165 330 330" aria-hidden="true">
-      if medal is not none and shape_of(number) is some(shape) {
-        <path d={shape}/>
-      } else {
-        <circle r="120"/>
-      }
+      if shape is some(line) { <path d={line}/> } else { <circle r="120"/> }
       <text>
-        if medal == some(:perfect) { "★" } else if not is_composed { "{number}" }
+        {if medal == some(:perfect) { "★" } else { badge }}
       </text>
     </svg>
-    if is_composed { <small>"No. {number}"</small> }
-    {title}
-    if is_composed and medal is none { <small><em>"unfinished"</em></small> }
+    children()
+    if medal is none and until_won is some(word) { <small><em>{word}</em></small> }
   </button>
 }

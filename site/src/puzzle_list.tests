@@ -1,6 +1,7 @@
 import test_tabs { BrowserTab, css, open_blank_tab, open_tab, wait }
 import ./helpers {
-  SilentSpeaker, follow_hint, heading, low_notes, moves_line, notes_of, solve_first_puzzle,
+  SilentSpeaker, follow_hint, handmade_tiles, heading, lamb_recipe, link_to, low_notes, make_move,
+  moves_line, notes_of, solve_first_puzzle, win_handmade,
 }
 import ./speaker { Speaker }
 
@@ -205,4 +206,47 @@ test "a list of 300 opens before their tunes are composed, with the button to co
   expect tab.count(css(".composed path")) == 300
   expect tab.attribute(css(".composed li:nth-child(300) path"), "d")
     == geometry.melody_line(composer.song(312).puzzle.tune)
+}
+
+test "a puzzle that was sent is listed while it has a win, moves or a hint, with the newest first" {
+  (a, b, c) = (lamb_recipe("A", 2), lamb_recipe("B", 3), lamb_recipe("C", 1))
+  tab = open_tab(link_to(a))
+  expect handmade_tiles(tab).is_empty()
+  make_move(tab, :reverse(0))
+  tab.visit(link_to(b))
+  tab.click("Hint")
+  tab.visit(link_to(c))
+  win_handmade(tab)
+  expect handmade_tiles(tab) == ["★ C par 1", "B par 3 unfinished", "A par 2 unfinished"]
+
+  tab.click("Puzzles")
+  tab.click("A, par 2, unfinished")
+  expect tab.address() == link_to(a) and moves_line(tab) == "1 move · par 2"
+  tab.click("Start over")
+  expect handmade_tiles(tab) == ["★ C par 1", "B par 3 unfinished"]
+  tab.click("Undo")
+
+  // A win doesn't move a tile, and a worse one doesn't take a star away.
+  tab.visit(link_to(b))
+  win_handmade(tab)
+  tab.visit(link_to(c))
+  follow_hint(tab)
+  expect handmade_tiles(tab) == ["A par 2 unfinished", "★ C par 1", "B par 3"]
+  tab.click("Puzzles")
+  expect tab.is_visible("B, par 3, found") and tab.is_visible("0 of 12 found")
+  expect tab.attribute("C, par 1, found with a star", "aria-current") == "true"
+  expect tab.attribute(css(".handmade li:nth-child(3) path"), "d") == geometry.melody_line(b.tune)
+}
+
+test "handmade puzzles are listed above composed ones, unless their saved codes can't be read" {
+  tab = open_blank_tab()
+  tab.store(:local, "third-melody.handmade", `{"records":{"nonsense":{"is_mine":true}}}`)
+  tab.visit("/?puzzle=500")
+  tab.click("Hint")
+  expect handmade_tiles(tab).is_empty()
+  tab.visit(link_to(lamb_recipe("A", 2)))
+  tab.click("Hint")
+  tab.click("Puzzles")
+  expect tab.texts(css("dialog h3")) == ["Handmade", "Composed puzzles"]
+  expect (tab.stored(:local, "third-melody.handmade") else "").contains("nonsense")
 }
