@@ -1,6 +1,8 @@
 import icons { Icon }
+import widgets/toasts
 import widgets/tooltips
 import ./controls { MoveBar, Prompt, RingControls }
+import ./copy_link { CopyLink }
 import ./game
 import ./help { Help }
 import ./keys
@@ -35,6 +37,7 @@ view Page() {
     </header>
     if game.is_damaged { <DamagedLink on.list={@shows_puzzles = true}/> } else { <Board/> }
     <tooltips.Tooltips/>
+    <toasts.ToastList/>
     if @shows_help { <Help on.close={@shows_help = false}/> }
     if @shows_puzzles { <PuzzleList on.close={@shows_puzzles = false}/> }
   </div>
@@ -50,6 +53,7 @@ view Board() {
         }
       </h2>
       <p>{game.song.tip}</p>
+      <CopyLink/>
     </section>
     <TuneCard/>
     <section class="stage" aria-label="The rings">

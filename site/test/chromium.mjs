@@ -93,7 +93,8 @@ export async function launch() {
 
   const send = connect(chromium)
   return {
-    open: prepare => openTab(send, `http://127.0.0.1:${server.address().port}/`, prepare),
+    open: (prepare, query = "") =>
+      openTab(send, `http://127.0.0.1:${server.address().port}/${query}`, prepare),
     async close() {
       if (chromium.kill()) await once(chromium, "exit")
       await rm(profile, { recursive: true, force: true, maxRetries: 10 })

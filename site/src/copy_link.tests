@@ -1,0 +1,35 @@
+import test_tabs { open_blank_tab, open_tab }
+import ./helpers { SilentSpeaker, heading, lamb_recipe, link_to, make_move, moves_line }
+import ./speaker { Speaker }
+
+with test_tabs, Speaker = SilentSpeaker {}
+
+test "what was saved before there were links is kept, and a numbered puzzle's link is its number" {
+  tab = open_blank_tab()
+  tab.store(:local, "third-melody.progress", `{"medals":[[4,"perfect"]]}`)
+  tab.store(
+    :local,
+    "third-melody.bookmarks",
+    `[[500,{"moves":[{"turn":["inner",1]}],"was_helped":false}]]`,
+  )
+  tab.visit("/")
+  tab.click("Puzzles")
+  expect tab.is_visible("Westminster, found with a star")
+  tab.click("No. 500, Swallows on the Hill, unfinished")
+  expect heading(tab) == "No. 500 Swallows on the Hill" and moves_line(tab) == "1 move · par 3"
+  expect not tab.is_visible("Link copied.")
+  tab.click("Copy link")
+  link = tab.copied() else ""
+  expect link.starts_with("http")
+    and link.ends_with("/?puzzle=500")
+    and tab.is_visible("Link copied.")
+}
+
+test "a handmade puzzle's link carries no moves or hints, and nothing else that was in the address" {
+  link = link_to(lamb_recipe("A", 4))
+  tab = open_tab("{link}&from=mail#top")
+  make_move(tab, :reverse(0))
+  tab.click("Hint")
+  tab.click("Copy link")
+  expect (tab.copied() else "").ends_with(link)
+}
