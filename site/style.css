@@ -62,6 +62,7 @@ main > * { grid-column: 2 }
 .intro h2 { font-size: 2rem; font-weight: 500; line-height: 1.2 }
 .intro small { margin-inline-end: 4px; color: var(--gold); font-size: 0.55em; font-style: italic }
 .intro bdi { display: block; overflow: clip; overflow-wrap: anywhere; white-space: pre-wrap }
+.intro > button { margin-inline-start: -9px }
 .intro > p { min-height: 3em; color: var(--faint) }
 
 main.damaged { display: flex; flex-direction: column; align-items: center; justify-content: center; gap: 16px; min-height: 70dvh; text-align: center }

@@ -3,9 +3,11 @@ import widgets/toasts
 import widgets/tooltips
 import ./controls { MoveBar, Prompt, RingControls }
 import ./copy_link { CopyLink }
+import ./editor { Editor }
 import ./game
 import ./help { Help }
 import ./keys
+import ./playback
 import ./players_card { PlayersCard }
 import ./puzzle_list { PuzzleList }
 import ./speaker { Speaker, WebAudio }
@@ -17,12 +19,19 @@ with Speaker = WebAudio {}
 view Page() {
   var shows_puzzles = false
   var shows_help = false
+  var shows_editor = false
+
+  fn open_editor() {
+    playback.stop()
+    @shows_puzzles = false
+    @shows_editor = true
+  }
 
   <div
     class="page dark"
     role="presentation"
     on.click={Speaker.wake()}
-    on.keydown={if not game.is_damaged { keys.press(event) }}
+    on.keydown={if not game.is_damaged and not @shows_editor { keys.press(event) }}
   >
     <header class="masthead">
       <h1>"The Third Melody"</h1>
@@ -39,7 +48,8 @@ view Page() {
     <tooltips.Tooltips/>
     <toasts.ToastList/>
     if @shows_help { <Help on.close={@shows_help = false}/> }
-    if @shows_puzzles { <PuzzleList on.close={@shows_puzzles = false}/> }
+    if @shows_puzzles { <PuzzleList on.close={@shows_puzzles = false} on.make={open_editor()}/> }
+    if @shows_editor { <Editor on.close={@shows_editor = false}/> }
   </div>
 }
 

@@ -137,3 +137,28 @@ pub fn handmade_tiles(tab: BrowserTab) -> List<Text> {
   tab.click("Close")
   tiles
 }
+
+pub fn open_editor(tab: BrowserTab) {
+  tab.click("Puzzles")
+  tab.click("Make a puzzle")
+}
+
+pub fn note_at(pulse: Int, bar: Int) -> Text {
+  "Pulse {pulse + 1}, {if pulse % 2 == 0 { "outer" } else { "inner" }} player, bar {bar}"
+}
+
+// Chooses the tune's length, and places its notes.
+pub fn write_tune(tab: BrowserTab, notes: Str) {
+  tab.click("{notes.size} pulses")
+  for pulse, note in music.read_tune(notes) {
+    if note is some(bar) { tab.click(note_at(pulse, bar)) }
+  }
+}
+
+// The notes in the editor, with a dot for each rest.
+pub fn drafted(tab: BrowserTab) -> Text {
+  List.filled_by(tab.count(css(".column")), pulse => {
+    placed = tab.texts(css(".column:nth-child({pulse + 1}) [aria-pressed=true]"))
+    if placed.is_empty() { "." } else { placed.join("") }
+  }).join("")
+}

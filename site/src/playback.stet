@@ -64,6 +64,11 @@ pub fn introduce_tune() {
   if @mode != :paused { @mode = :tune }
 }
 
+// Unlike a pause, this lasts only until the next move or puzzle.
+pub fn stop() {
+  if @is_playing { @mode = :waiting }
+}
+
 pub fn toggle_tune() {
   @mode = if @mode == :tune { :waiting } else { :tune }
 }

@@ -19,7 +19,7 @@ fn shape_of(number: Number) -> Text? {
   geometry.melody_line(written.puzzle.tune)
 }
 
-pub view PuzzleList(on.close) {
+pub view PuzzleList(on.close, on.make) {
   live won = game.played_compositions.filter(number => game.medal(number) is not none)
   live handmade =
     game.shelf.listed().filter_map(code => Recipe.from_code(code).map(it => (code, it)))
@@ -63,6 +63,7 @@ pub view PuzzleList(on.close) {
     </ol>
     <footer>
       <p>"A star is for finding a tune in the fewest moves, with no hint."</p>
+      <button on.click={on.make()}><Icon name={icons.pencil}/>"Make a puzzle"</button>
       <button on.click={compose()}>
         <Icon name={icons.sparkles}/>
         "Compose a new one"

@@ -1,0 +1,11 @@
+.editor { width: min(1040px, 100% - 16px); max-width: none; padding-inline: clamp(16px, 2.5vw, 24px) }
+
+header { display: flex; align-items: center; justify-content: space-between }
+p { margin-block: 8px 12px; color: var(--faint) }
+b { color: var(--player) }
+
+.choice { display: flex; align-items: center; gap: 10px }
+.choice button { min-width: 36px; min-height: 30px }
+.settings { align-items: end; --gap: 12px 20px }
+.title { flex: 1 1 240px }
+.title small { display: inline; margin-inline-start: 6px; color: var(--faint); font-weight: 400 }

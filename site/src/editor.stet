@@ -1,0 +1,74 @@
+// The dialog in which to write a tune, and hide it.
+import icons { Icon }
+import widgets/dialog
+import ./desk
+import ./draft
+import ./note_grid { NoteGrid }
+import ./recipe
+
+pub view Editor(on.close) {
+  <dialog.Dialog class="editor" aria-label="Make a puzzle" on.close={on.close()}>
+    <header>
+      <h2>"Make a puzzle"</h2>
+      <button class="icon ghost" aria-label="Close" on.click={on.close()}>
+        <Icon name={icons.x}/>
+      </button>
+    </header>
+    <p>
+      "Press a note to place it, and again to clear it. The "<b class="outer">"Outer"</b>" and "
+      <b class="inner">"Inner"</b>" players take turns, and each needs some of the tune."
+      <span class="wide-only">" The arrow keys move among the notes."</span>
+    </p>
+    <div class="row">
+      <div class="choice">
+        "Pulses"
+        <div class="segmented" role="group" aria-label="Pulses">
+          for length in recipe.lengths {
+            <button
+              aria-label="{length} pulses"
+              aria-pressed={desk.current.length == length}
+              on.click={desk.set_length(length)}
+            >
+              "{length}"
+            </button>
+          }
+        </div>
+      </div>
+      <button class="ghost end" on.click={desk.clear_notes()}>"Clear all notes"</button>
+    </div>
+    <NoteGrid/>
+    <div class="row settings">
+      <label class="title">
+        <span>"Title "<small>"up to {recipe.longest_title} characters"</small></span>
+        <input
+          aria-label="Title"
+          dir="auto"
+          placeholder="Untitled"
+          autocomplete="off"
+          value={desk.current.title}
+          on.input={type_title(value, event.is_composing)}
+          on.compositionend={type_title(value, false)}
+        />
+      </label>
+      <div class="choice">
+        "Par"
+        <div class="segmented" role="group" aria-label="Par">
+          for par in 1..=recipe.hardest_par {
+            <button
+              aria-label="Par {par}"
+              aria-pressed={desk.current.par == par}
+              on.click={desk.set_par(par)}
+            >
+              "{par}"
+            </button>
+          }
+        </div>
+      </div>
+    </div>
+  </dialog.Dialog>
+}
+
+// A word in Chinese or Japanese is spelled out at greater length before it's chosen.
+fn type_title(typed: Str, is_composing: Bool) {
+  if is_composing { desk.set_title(typed) } else { desk.set_title(draft.shortened(typed)) }
+}
