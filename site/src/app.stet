@@ -27,6 +27,11 @@ view Page() {
     @shows_editor = true
   }
 
+  fn close_editor() {
+    playback.stop()
+    @shows_editor = false
+  }
+
   <div
     class="page dark"
     role="presentation"
@@ -49,7 +54,7 @@ view Page() {
     <toasts.ToastList/>
     if @shows_help { <Help on.close={@shows_help = false}/> }
     if @shows_puzzles { <PuzzleList on.close={@shows_puzzles = false} on.make={open_editor()}/> }
-    if @shows_editor { <Editor on.close={@shows_editor = false}/> }
+    if @shows_editor { <Editor on.close={close_editor()}/> }
   </div>
 }
 

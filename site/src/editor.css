@@ -9,3 +9,7 @@ b { color: var(--player) }
 .settings { align-items: end; --gap: 12px 20px }
 .title { flex: 1 1 240px }
 .title small { display: inline; margin-inline-start: 6px; color: var(--faint); font-weight: 400 }
+
+/* On a phone the notes scroll, and these stay in reach. */
+.editor { padding-bottom: 0; scroll-padding-bottom: 80px }
+footer { position: sticky; bottom: 0; display: flex; flex-wrap: wrap; justify-content: space-between; gap: 8px; margin: 4px -4px 0; padding: 12px 4px 16px; background: var(--panel) }

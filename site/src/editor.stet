@@ -4,6 +4,7 @@ import widgets/dialog
 import ./desk
 import ./draft
 import ./note_grid { NoteGrid }
+import ./playback
 import ./recipe
 
 pub view Editor(on.close) {
@@ -65,6 +66,17 @@ pub view Editor(on.close) {
         </div>
       </div>
     </div>
+    <footer>
+      <button on.click={playback.toggle_draft()}>
+        if playback.mode == :draft {
+          <Icon name={icons.square}/>
+          "Stop the draft"
+        } else {
+          <Icon name={icons.music}/>
+          "Play the draft"
+        }
+      </button>
+    </footer>
   </dialog.Dialog>
 }
 

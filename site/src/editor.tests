@@ -1,5 +1,5 @@
 import test_tabs { BrowserTab, css, open_blank_tab, open_tab, wait }
-import ./helpers { SilentSpeaker, drafted, lamb, open_editor, write_tune }
+import ./helpers { SilentSpeaker, drafted, lamb, note_at, open_editor, write_tune }
 import ./speaker { Speaker }
 
 with test_tabs, Speaker = SilentSpeaker {}
@@ -73,4 +73,37 @@ test "a saved draft that's damaged gives an empty one" {
   tab.visit("/")
   open_editor(tab)
   expect drafted(tab) == ".".repeat(24) and choices(tab) == ["24", "3"]
+}
+
+test "the draft plays round and round in its own rhythm, until it's stopped or the editor closes" {
+  tab = open_tab("/?puzzle=11")
+  open_editor(tab)
+  write_tune(tab, "2..1.4............")
+  tab.click("Play the draft")
+  wait(7s)
+  tab.click(each("Stop the draft", "Close"))
+  wait(5s)
+  calls = Speaker.play.calls[3..]
+  expect calls.map(call => "{call.args.tone.bar}").join("") == "214".repeat(4)
+  expect calls[..4].map(call => (call.args.at - calls[0].args.at) / 115_000) == [0, 3, 5, 18]
+  expect tab.count(css(".is-sounding")) == 0
+}
+
+test "the draft's cursor waits for the speakers, and marks nothing of the puzzle behind"
+    with Speaker = SilentSpeaker { delay: 230ms } {
+  tab = open_tab("/?puzzle=2")
+  open_editor(tab)
+  tab.click("32 pulses")
+  tab.click("Play the draft")
+  wait(250ms)
+  expect tab.count(css(".is-sounding")) == 0
+  wait(120ms + 115ms * 28)
+  expect tab.texts(css(".is-sounding span")).join("").ends_with("29")
+  expect tab.count(css(".cursor, .playhead, .is-struck")) == 0
+
+  // A note that's placed while it plays is heard when its turn comes, in the shorter loop.
+  tab.click(note_at(5, 1))
+  tab.click("18 pulses")
+  wait(115ms * 18)
+  expect Speaker.play.calls.map(call => Int(call.args.tone.bar)) == [1, 1]
 }

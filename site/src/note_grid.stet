@@ -30,7 +30,7 @@ pub view NoteGrid() {
   <div class="grid of-{desk.tune.size}" role="toolbar" aria-label="Notes" on.keydown={steer(event)}>
     for pulse, note in desk.tune key pulse {
       player = Player.all[pulse % 2]
-      <div class="column {player.name}">
+      <div class="column {player.name}" class.is-sounding={playback.draft_cursor == pulse}>
         <span aria-hidden="true"><b>{player.title[..1]}</b>"{pulse + 1}"</span>
         for row, bar in low_bars key row {
           <button

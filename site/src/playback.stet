@@ -1,4 +1,5 @@
 // What's being played, and the pulse that drives both the sound and the picture.
+import ./desk
 import ./game
 import ./music { Bar, Player, Stroke }
 import ./rings { NoteId }
@@ -17,10 +18,10 @@ const encore_repeats = 2
 const pace_step = 1.0 / 12.0
 
 // Nothing plays in `waiting` or `paused`, but a move ends only the first.
-pub type Mode = waiting | paused | tune | rings
+pub type Mode = waiting | paused | tune | rings | draft
 
 // `count` goes on rising as the loop repeats. `stroke` is none if no player is heard, and `note` is
-// none in the tune, which comes from no fragment.
+// none in a tune, which comes from no fragment.
 pub data Beat { count: Int, pulse: Size, stroke: Stroke?, note: NoteId? }
 
 pub fn Beat.is_tune(self) -> Bool { @note is none }
@@ -32,12 +33,16 @@ var pace = 1.0
 var struck_by_hand: Bar? = none
 
 // The beat that the listener is hearing, which may be some way behind the one that's being played.
-pub var sounding: Beat? = none
+var latest_heard: Beat? = none
+
+// The editor's draft marks nothing of the puzzle that's open.
+pub live sounding = if @mode == :draft { none } else { @latest_heard }
+pub live draft_cursor = if @mode == :draft { @latest_heard?.pulse } else { none }
 
 // For this many more pulses, a third player picks out the tune that has just been found.
 var encore_left = 0
 
-pub live is_playing = @mode is :tune | :rings
+pub live is_playing = @mode is :tune | :rings | :draft
 
 pub live is_encore = @mode == :rings and @encore_left > 0
 pub live ringing_bar = @struck_by_hand else sounding_bar()
@@ -73,6 +78,10 @@ pub fn toggle_tune() {
   @mode = if @mode == :tune { :waiting } else { :tune }
 }
 
+pub fn toggle_draft() {
+  @mode = if @mode == :draft { :waiting } else { :draft }
+}
+
 pub fn toggle_rings() {
   @mode = if @mode == :rings { :paused } else { :rings }
 }
@@ -104,14 +113,14 @@ fn wanted_pace() -> F64 {
 task perform {
   restart on @mode, game.address
 
-  @sounding = none
+  @latest_heard = none
 
   // The tune's end may be on its way as the rings come in. A new puzzle never begins with those.
   if @mode != :rings { show_once_heard.stop() }
   if not @is_playing { return }
   Speaker.wake()
   var due = 0, count = 0
-  while @mode == :rings or count < tune_repeats * game.tune.size {
+  while @mode != :tune or count < tune_repeats * game.tune.size {
     await sleep_until(due - 1000 * lead_time.ms())
 
     // After a stall the music goes on from where it was, and doesn't rush to catch up. This comes
@@ -141,7 +150,7 @@ action show_once_heard(beat: Beat, due: Int) {
 
   while Speaker.is_on_its_way(due, Clock.monotonic_micros()) { await sleep(picture_step) }
 
-  @sounding = beat
+  @latest_heard = beat
 }
 
 fn sleep_until(time: Int) {
@@ -150,9 +159,10 @@ fn sleep_until(time: Int) {
 
 // Hands one pulse's tones to the speaker, or returns none if it can't take them yet.
 fn sound(count: Int, due: Int) -> Beat? {
-  pulse = count % game.tune.size
-  if @mode == :tune {
-    if game.tune[pulse] is some(bar) and not Speaker.play(Tone { bar }, due) { return none }
+  tune = if @mode == :draft { desk.tune } else { game.tune }
+  pulse = count % tune.size
+  if @mode != :rings {
+    if tune[pulse] is some(bar) and not Speaker.play(Tone { bar }, due) { return none }
     return Beat { count, pulse, stroke: none, note: none }
   }
 
