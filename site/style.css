@@ -64,6 +64,7 @@ main > * { grid-column: 2 }
 .intro bdi { display: block; overflow: clip; overflow-wrap: anywhere; white-space: pre-wrap }
 .intro > button { margin-inline-start: -9px }
 .intro > p { min-height: 3em; color: var(--faint) }
+.intro > .notice { color: var(--gold) }
 
 main.damaged { display: flex; flex-direction: column; align-items: center; justify-content: center; gap: 16px; min-height: 70dvh; text-align: center }
 .damaged h2 { font-size: 2rem; font-weight: 500 }

@@ -67,7 +67,14 @@ view Board() {
           :handmade(_) => <bdi>{game.song.title}</bdi>
         }
       </h2>
-      <p>{game.song.tip}</p>
+      if game.missed_par is some(asked) {
+        <p class="notice" role="alert">
+          "The page couldn’t make this one as hard as par {asked}. The hardest start that it found "
+          "is par {game.par}."
+        </p>
+      } else {
+        <p>{game.song.tip}</p>
+      }
       <CopyLink/>
     </section>
     <TuneCard/>

@@ -13,3 +13,4 @@ b { color: var(--player) }
 /* On a phone the notes scroll, and these stay in reach. */
 .editor { padding-bottom: 0; scroll-padding-bottom: 80px }
 footer { position: sticky; bottom: 0; display: flex; flex-wrap: wrap; justify-content: space-between; gap: 8px; margin: 4px -4px 0; padding: 12px 4px 16px; background: var(--panel) }
+.refusal { flex: 1 0 100%; margin: 0; color: var(--gold) }

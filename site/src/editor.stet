@@ -3,11 +3,38 @@ import icons { Icon }
 import widgets/dialog
 import ./desk
 import ./draft
+import ./game
+import ./hider { Refusal }
 import ./note_grid { NoteGrid }
 import ./playback
 import ./recipe
 
 pub view Editor(on.close) {
+  var refusal: Refusal? = none
+
+  task forget_refusal {
+    restart on desk.tune
+
+    @refusal = none
+  }
+
+  fn hide() {
+    par = desk.current.par
+    made = hider.hide(
+      desk.current.puzzle_title(),
+      desk.tune,
+      par,
+      Random.below(1 << 32),
+    ) catch why {
+      @refusal = why
+      return
+    }
+
+    on.close()
+    game.open_own(made, par)
+    playback.introduce_tune()
+  }
+
   <dialog.Dialog class="editor" aria-label="Make a puzzle" on.close={on.close()}>
     <header>
       <h2>"Make a puzzle"</h2>
@@ -67,6 +94,7 @@ pub view Editor(on.close) {
       </div>
     </div>
     <footer>
+      if @refusal is some(why) { <p class="refusal" role="alert">{explanation(why)}</p> }
       <button on.click={playback.toggle_draft()}>
         if playback.mode == :draft {
           <Icon name={icons.square}/>
@@ -76,8 +104,18 @@ pub view Editor(on.close) {
           "Play the draft"
         }
       </button>
+      <button class="primary" on.click={hide()}><Icon name={icons.eye_off}/>"Hide it"</button>
     </footer>
   </dialog.Dialog>
+}
+
+fn explanation(refusal: Refusal) -> Text {
+  match refusal {
+    :no_notes => "This tune has no notes. Place at least one for each player."
+    :all_one_players(:outer) => "This tune is all the outer player’s. Put a note on one of the inner player’s pulses, marked I."
+    :all_one_players(:inner) => "This tune is all the inner player’s. Put a note on one of the outer player’s pulses, marked O."
+    :always_produced => "Every arrangement would produce this tune, so there’d be nothing to find. Turn more of its notes into rests or other bars."
+  }
 }
 
 // A word in Chinese or Japanese is spelled out at greater length before it's chosen.

@@ -1,5 +1,8 @@
-import test_tabs { BrowserTab, css, open_blank_tab, open_tab, wait }
-import ./helpers { SilentSpeaker, drafted, lamb, note_at, open_editor, write_tune }
+import test_tabs { BrowserTab, css, open_blank_tab, open_tab, role, wait }
+import ./helpers {
+  SilentSpeaker, all_that_is_saved, drafted, follow_hint, handmade_tiles, heading, lamb, moves_line,
+  note_at, open_editor, prompt, tune_to_find, win_handmade, write_tune,
+}
 import ./speaker { Speaker }
 
 with test_tabs, Speaker = SilentSpeaker {}
@@ -106,4 +109,134 @@ test "the draft's cursor waits for the speakers, and marks nothing of the puzzle
   tab.click("18 pulses")
   wait(115ms * 18)
   expect Speaker.play.calls.map(call => Int(call.args.tone.bar)) == [1, 1]
+}
+
+fn hide_as(tab: BrowserTab, typed: Str, par: Int) {
+  tab.type("Title", typed)
+  tab.click("Par {par}")
+  tab.click("Hide it")
+}
+
+fn tab_with_draft(notes: Str) -> BrowserTab {
+  tab = open_tab("/")
+  open_editor(tab)
+  write_tune(tab, notes)
+  tab
+}
+
+fn ring_sizes(tab: BrowserTab) -> (Int, Int) {
+  (tab.count(css(".fragment.outer")), tab.count(css(".fragment.inner")))
+}
+
+// Each bar on the rings, and where it's drawn.
+fn rings_shown(tab: BrowserTab) -> (List<Text>, List<Text?>) {
+  wait(2s)
+  places = ["Outer", "Inner"].map(ring => {
+    tab.attribute(css("[aria-label='{ring} fragment 1'] .tray"), "d")
+  })
+
+  (tab.texts(css("#wheel .note")), places)
+}
+
+const title = "Für Aiko & 友 #1 <b>?"
+
+test "a hidden tune opens unsolved with its title and par, and the hints lead to it" {
+  tab = tab_with_draft(lamb)
+  par = each(1..=4)
+  hide_as(tab, title, par)
+  expect heading(tab) == title and tune_to_find(tab) == lamb and ring_sizes(tab) == (4, 4)
+  expect moves_line(tab) == "0 moves · par {par}" and not tab.is_visible("There it is.")
+  expect tab.is_visible("Stop the tune") and tab.count(css("dialog, .notice")) == 0
+  for _ in 0..par { follow_hint(tab) }
+  expect prompt(tab) == "There it is. Found in {par.with_noun("move", "moves")}, with help."
+
+  // The draft is still there, and typing its title made no move on the puzzle that was open.
+  open_editor(tab)
+  expect drafted(tab) == lamb and tab.value("Title") == title and choices(tab) == ["24", "{par}"]
+  expect tab.stored(:local, "third-melody.bookmarks") is none
+}
+
+test "a friend gets the puzzle as it was hidden, and it's listed there only while it's played" {
+  maker = tab_with_draft(lamb)
+  hide_as(maker, title, 4)
+  start = rings_shown(maker)
+  maker.click("Turn the inner ring clockwise")
+  maker.click("Copy link")
+  expect rings_shown(maker) != start and (maker.copied() else "").ends_with(maker.address())
+
+  friend = open_tab(maker.address(), browser: "friend")
+  expect heading(friend) == title and tune_to_find(friend) == lamb and rings_shown(friend) == start
+  expect moves_line(friend) == "0 moves · par 4" and handmade_tiles(friend).is_empty()
+  friend.click("Turn the inner ring clockwise")
+  friend.reload()
+  expect moves_line(friend) == "1 move · par 4"
+  for tab in [maker, friend] {
+    expect handmade_tiles(tab) == ["{title} par 4 unfinished"]
+    tab.click("Start over")
+  }
+
+  expect handmade_tiles(friend).is_empty() and handmade_tiles(maker) == ["{title} par 4 yours"]
+}
+
+test "a shortened loop is hidden without the notes past its end, and a blank title is Untitled" {
+  tab = tab_with_draft(lamb)
+  tab.click("18 pulses")
+  hide_as(tab, each("", " \u{3000}"), 2)
+  expect heading(tab) == "Untitled" and ring_sizes(tab) == (3, 3)
+  expect tune_to_find(tab) == "5..4..3..4..5..5.." and tab.has_text(css(".tally"), "of 6 notes")
+  expect moves_line(tab) == "0 moves · par 2"
+}
+
+test "a tune that can't be hidden is refused with its own reason, and nothing changes" {
+  (notes, reason) = each(
+    (".".repeat(24), "has no notes"),
+    ("5.4.3.4.5.5.5...........", "all the outer player’s"),
+    (".5.4.3.4.5.5.5..........", "all the inner player’s"),
+    ("3".repeat(23) + ".", "Every arrangement would produce"),
+  )
+
+  tab = tab_with_draft(notes)
+  saved = all_that_is_saved(tab)
+  tab.click("Hide it")
+  expect tab.has_text(role(:alert), reason) and drafted(tab) == notes
+  expect all_that_is_saved(tab) == saved and tab.address() == "/?puzzle=1"
+  tab.click(note_at(0, 1))
+  expect tab.count(css(".refusal")) == 0
+}
+
+test "a tune that can't be as hard as was asked opens easier, and says so" {
+  tab = tab_with_draft(each("3..4" + ".".repeat(26), "34".repeat(12)))
+  hide_as(tab, "", 5)
+  expect moves_line(tab) == "0 moves · par 2" and not tab.is_visible("There it is.")
+  expect tab.has_text(css(".notice"), "couldn’t make this one as hard as par 5")
+  for _ in 0..2 { follow_hint(tab) }
+  tab.click("Next puzzle")
+  expect tab.count(css(".notice")) == 0
+}
+
+test "two puzzles with one tune and title each have their own tile and star" {
+  tab = tab_with_draft(lamb)
+  hide_as(tab, "A", 1)
+  first = tab.address()
+  open_editor(tab)
+  hide_as(tab, "A", 2)
+  tab.visit(first)
+  win_handmade(tab)
+  tab.click("Puzzles")
+  expect tab.is_visible("0 of 12 found") and tab.is_visible("Little Lamb")
+  expect tab.is_visible("A, par 2, yours") and tab.is_visible("A, par 1, found with a star")
+  tab.click("Close")
+  tab.click("Next puzzle")
+  expect heading(tab) == "No. 1 Little Lamb"
+  tab.visit(first)
+  expect handmade_tiles(tab) == ["A par 2 yours", "★ A par 1"]
+}
+
+test "a tune can be written and hidden when the browser has no room to save it" {
+  tab = open_tab("/")
+  tab.set_storage_full(true)
+  open_editor(tab)
+  write_tune(tab, lamb)
+  hide_as(tab, "A", 2)
+  expect heading(tab) == "A" and tune_to_find(tab) == lamb
 }

@@ -8,6 +8,7 @@ import ./composer { Number }
 import ./likeness { Likeness }
 import ./music
 import ./progress { Medal, Progress }
+import ./recipe { Par, Recipe }
 import ./rings { Move }
 import ./shelf { Shelf }
 import ./solver
@@ -39,6 +40,9 @@ pub var has_moved = false
 
 pub var hint: Move? = none
 pub var was_helped = bookmark().was_helped
+
+// The par that was asked for, if the puzzle has just been hidden and came out easier.
+pub var missed_par: Par? = none
 
 pub live tune = @song.puzzle.tune
 
@@ -102,9 +106,18 @@ pub fn open(chosen: Address) {
   @attempt = Attempt.resume(@song.puzzle, bookmark().moves)
   @history.clear()
   @has_moved = false
+  @missed_par = none
   @hint = none
   @was_helped = bookmark().was_helped
   put_down()
+}
+
+// Its maker opens a puzzle through its link, as anyone else will.
+pub fn open_own(made: Recipe, asked: Par) {
+  code = made.code()
+  @handmade.change(it => it.adopt(code))
+  open(:handmade(code))
+  if made.par < asked { @missed_par = asked }
 }
 
 task keep_address {
