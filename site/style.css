@@ -37,6 +37,9 @@ svg text {
 dialog { border: 1px solid var(--edge); background: var(--panel); color: var(--cream) }
 dialog h2 { font-size: 1.5rem; font-weight: 500 }
 
+/* In its usual corner, a toast would cover the Hint button. */
+.toasts { --toasts-inset: auto auto 1rem 1rem }
+
 /* The layout */
 
 .page { max-width: 1440px; margin-inline: auto; padding: 12px 28px; background: none; color: inherit }
@@ -51,7 +54,7 @@ main {
   grid-template-columns: minmax(0, 1fr) clamp(390px, 32vw, 500px);
   grid-template-rows: 1fr auto auto 1fr;
   gap: 12px 36px;
-  min-height: calc(100dvh - 68px);
+  height: calc(100dvh - 68px);
 }
 
 main > * { grid-column: 2 }
@@ -61,7 +64,7 @@ main > * { grid-column: 2 }
 .move-bar { grid-row: 4 }
 .intro h2 { font-size: 2rem; font-weight: 500; line-height: 1.2 }
 .intro small { margin-inline-end: 4px; color: var(--gold); font-size: 0.55em; font-style: italic }
-.intro bdi { display: block; overflow: clip; overflow-wrap: anywhere; white-space: pre-wrap }
+.intro bdi { display: block; font-size: 1.6rem; overflow: clip; overflow-clip-margin: 0.5em; overflow-wrap: anywhere; white-space: pre-wrap }
 .intro > button { margin-inline-start: -9px }
 .intro > p { min-height: 3em; color: var(--faint) }
 .intro > .notice { color: var(--gold) }
@@ -82,7 +85,7 @@ main.damaged { display: flex; flex-direction: column; align-items: center; justi
   .masthead { gap: 6px }
   .masthead h1 { font-size: 1.25rem }
   .masthead p { display: none }
-  main { display: flex; flex-direction: column; max-width: 620px; margin-inline: auto }
+  main { display: flex; flex-direction: column; height: auto; max-width: 620px; margin-inline: auto }
   .masthead { margin-bottom: 8px }
   .intro { align-self: auto }
   .intro h2 { font-size: 1.6rem }

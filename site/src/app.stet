@@ -53,7 +53,9 @@ view Page() {
     <tooltips.Tooltips/>
     <toasts.ToastList/>
     if @shows_help { <Help on.close={@shows_help = false}/> }
-    if @shows_puzzles { <PuzzleList on.close={@shows_puzzles = false} on.make={open_editor()}/> }
+    if @shows_puzzles {
+      <PuzzleList on.close={@shows_puzzles = false} on.make={open_editor()}/>
+    }
     if @shows_editor { <Editor on.close={close_editor()}/> }
   </div>
 }

@@ -1,5 +1,9 @@
 import test_tabs { css, open_tab, wait }
-import ./helpers { SilentSpeaker, dots, low_notes, notes_of, solve_first_puzzle }
+import ./helpers {
+  SilentSpeaker, dots, lamb_recipe, link_to, low_notes, notes_of, open_editor, solve_first_puzzle,
+}
+import ./hider
+import ./music
 
 with test_tabs, Speaker = SilentSpeaker {}
 
@@ -48,11 +52,44 @@ test "the page fits a small phone, and a laptop shows the whole game without scr
   }
 }
 
+test "so does a handmade puzzle with the widest title, and the list that has it" {
+  tab = open_tab(link_to(lamb_recipe("W".repeat(40), 2)))
+  tab.resize(1280, 720)
+  for part in [".prompt", ".move-bar"] {
+    box = tab.bounding_box(css(part))
+    expect box.y + box.height <= 720.0
+  }
+
+  tab.resize(340, 700)
+  tab.click("Hint")
+  expect not tab.overflows_horizontally(css("html"))
+  tab.click("Puzzles")
+  expect not tab.overflows_horizontally(css("dialog"))
+  expect tab.bounding_box("Make a puzzle").y < tab.bounding_box(css(".handmade")).y
+}
+
+test "in a long loop, a repeated note's circle is clear of the next one's digit" {
+  tab = open_tab(link_to(hider.hide("A", music.read_tune("333.4" + ".".repeat(27)), 1, 0)))
+  circles = tab.bounding_boxes(css(".roll g circle"))
+  digits = tab.bounding_boxes(css(".roll text"))
+  for at in 0..2 {
+    expect digits[at].x + digits[at].width <= circles[at + 1].x + 1.0
+  }
+}
+
 test "nothing that's done at random breaks the page" {
   set_time_limit(5m)
   tab = open_tab("/?puzzle={each(1, 9)}")
   tab.set_frame_rate(10)
   tab.run_random_steps(60)
+}
+
+test "nor does anything that's done at random in the editor, or on a handmade puzzle" {
+  set_time_limit(5m)
+  tab = open_tab(link_to(lamb_recipe("A", 3)))
+  tab.set_frame_rate(10)
+  if each(true, false) { open_editor(tab) }
+  tab.run_random_steps(40)
 }
 
 test "written notes are placed by their pulse and their bar" {

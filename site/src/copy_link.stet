@@ -13,7 +13,7 @@ pub view CopyLink() {
 
     link = "{window.origin}{router.url}"
     if await Clipboard.write(link) {
-      toasts.show("Link copied.", kind: :success)
+      toasts.show("Link copied.", kind: :success, duration: 3s)
     } else {
       @refused_link = link
     }

@@ -23,7 +23,7 @@ ol { display: grid; grid-template-columns: repeat(auto-fill, minmax(min(130px, 2
   white-space: normal;
 }
 
-.tile bdi { max-width: 100%; overflow: clip; overflow-wrap: anywhere; white-space: pre-wrap }
+.tile bdi { max-width: 100%; overflow: clip; overflow-clip-margin: 0.5em; overflow-wrap: anywhere; white-space: pre-wrap }
 .tile small { color: var(--faint); line-height: 1 }
 .tile:hover { background: var(--edge) }
 .tile[aria-current="true"] { border-color: var(--gold) }

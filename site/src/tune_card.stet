@@ -73,11 +73,17 @@ view Roll() {
         }
         transform="translate({x.to_fixed(1)} {height_of(bar)})"
       >
-        <circle r="9.5"/>
+        <circle r={radius_of(game.tune, pulse)}/>
         <text>"{bar}"</text>
       </g>
     }
   </svg>
+}
+
+// A note that's repeated at once is drawn smaller if it would cover its neighbor's digit.
+fn radius_of(tune: [Bar?], pulse: Size) -> F64 {
+  is_repeated = [pulse - 1, pulse + 1].any(next => tune.get(next) == some(tune[pulse]))
+  if is_repeated and tune.size > 24 { 7.5 } else { 9.5 }
 }
 
 fn height_of(bar: Bar) -> F64 { 87.0 - 15.0 * F64(bar) }
