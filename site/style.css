@@ -54,7 +54,7 @@ main {
   grid-template-columns: minmax(0, 1fr) clamp(390px, 32vw, 500px);
   grid-template-rows: 1fr auto auto 1fr;
   gap: 12px 36px;
-  height: calc(100dvh - 68px);
+  height: max(100dvh - 68px, 625px);
 }
 
 main > * { grid-column: 2 }

@@ -4,6 +4,7 @@ header h2 { flex: none }
 header, footer { display: flex; align-items: center; gap: 8px 14px }
 footer { flex-wrap: wrap }
 p { flex: 1 1 auto; margin: 0; color: var(--faint) }
+footer p { flex-basis: 220px }
 
 h3 { padding-block: 14px 10px; border-top: 1px solid var(--edge); font-size: 1.15rem; font-weight: 500 }
 
