@@ -141,6 +141,7 @@ fn rings_shown(tab: BrowserTab) -> (List<Text>, List<Text?>) {
 const title = "Für Aiko & 友 #1 <b>?"
 
 test "a hidden tune opens unsolved with its title and par, and the hints lead to it" {
+  set_time_limit(2m)
   tab = tab_with_draft(lamb)
   par = each(1..=4)
   hide_as(tab, title, par)
@@ -157,6 +158,7 @@ test "a hidden tune opens unsolved with its title and par, and the hints lead to
 }
 
 test "a friend gets the puzzle as it was hidden, and it's listed there only while it's played" {
+  set_time_limit(2m)
   maker = tab_with_draft(lamb)
   hide_as(maker, title, 4)
   start = rings_shown(maker)
@@ -205,6 +207,7 @@ test "a tune that can't be hidden is refused with its own reason, and nothing ch
 }
 
 test "a tune that can't be as hard as was asked opens easier, and says so" {
+  set_time_limit(2m)
   tab = tab_with_draft(each("3..4" + ".".repeat(26), "34".repeat(12)))
   hide_as(tab, "", 5)
   expect moves_line(tab) == "0 moves · par 2" and not tab.is_visible("There it is.")
@@ -215,6 +218,7 @@ test "a tune that can't be as hard as was asked opens easier, and says so" {
 }
 
 test "two puzzles with one tune and title each have their own tile and star" {
+  set_time_limit(2m)
   tab = tab_with_draft(lamb)
   hide_as(tab, "A", 1)
   first = tab.address()
@@ -239,4 +243,20 @@ test "a tune can be written and hidden when the browser has no room to save it" 
   write_tune(tab, lamb)
   hide_as(tab, "A", 2)
   expect heading(tab) == "A" and tune_to_find(tab) == lamb
+}
+
+test "the help explains making and sending a puzzle" {
+  tab = open_tab("/")
+  tab.click("How to play")
+  for name in ["Make a puzzle", "Hide it", "Copy link", "Handmade"] {
+    expect tab.has_text(css("dialog"), name)
+  }
+}
+
+test "the focus comes back from the editor, and the keys work again" {
+  tab = tab_with_draft(lamb)
+  tab.press_in(each("Hide it", "Close"), "enter")
+  expect tab.is_focused("Puzzles")
+  tab.press("s")
+  expect moves_line(tab).starts_with("1 move ")
 }

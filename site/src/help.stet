@@ -32,6 +32,18 @@ pub view Help(on.close) {
       "A bright dot is in place, and a dashed one is a note that the tune still needs. "
       "Par is the fewest moves that will do. With headphones, Slow puts a player on each side."
     </p>
+    <p>
+      "To hide a tune of your own, choose "<strong>"Make a puzzle"</strong>" under Puzzles. Write "
+      "a loop in which each player has some notes, and give it a title and a par. Your draft is "
+      "kept. "<strong>"Hide it"</strong>" fills the rests with high notes and scrambles the rings, "
+      "and tells you if it can’t reach that par, or if the tune needs changing."
+    </p>
+    <p>
+      <strong>"Copy link"</strong>" gives a friend the same puzzle from its start, with none of "
+      "your moves, hints or wins. The link holds the whole puzzle, so send all of it. Puzzles "
+      "lists those that you hid under Handmade, with any that you were sent and have played. Each "
+      "has its own win and star."
+    </p>
     <div class="wide-only"><shortcuts.Sheet commands={keys.commands}/></div>
     <p class="source">
       "The idea comes from the amadinda, the log xylophone of Buganda, in Uganda, whose composers have "
