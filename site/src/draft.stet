@@ -18,10 +18,15 @@ pub data Draft {
 
 pub Draft is Json
 
-pub fn Draft.tune(self) -> Tune { List.filled_by(@length, pulse => @notes[pulse].map(bar => Bar(bar))) }
+pub fn Draft.tune(self) -> Tune {
+  List.filled_by(@length, pulse => @notes[pulse].map(bar => Bar(bar)))
+}
 
 // Places a note, or clears it if it's there already.
 pub fn Draft.press(edit self, pulse: Size, bar: LowBar) {
+  claim self == Draft { ..old self, notes: @notes }
+  claim every other, note in @notes { other == pulse or note == old @notes[other] }
+
   @notes[pulse] = if @notes[pulse] == bar { none } else { bar }
 }
 

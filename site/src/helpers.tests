@@ -157,8 +157,10 @@ pub fn write_tune(tab: BrowserTab, notes: Str) {
 
 // The notes in the editor, with a dot for each rest.
 pub fn drafted(tab: BrowserTab) -> Text {
-  List.filled_by(tab.count(css(".column")), pulse => {
-    placed = tab.texts(css(".column:nth-child({pulse + 1}) [aria-pressed=true]"))
-    if placed.is_empty() { "." } else { placed.join("") }
-  }).join("")
+  List
+    .filled_by(tab.count(css(".column")), pulse => {
+      placed = tab.texts(css(".column:nth-child({pulse + 1}) [aria-pressed=true]"))
+      if placed.is_empty() { "." } else { placed.join("") }
+    })
+    .join("")
 }

@@ -14,6 +14,12 @@ pub type Refusal = no_notes | all_one_players(Player) | always_produced
 // The recipe's par is less than `par` if no start was found that's so hard.
 pub fn hide(title: Str, tune: [Bar?], par: Par, seed: Int) -> Recipe {
   require Length.of(tune.size) is not none
+  spec is_outers = any pulse in 0..tune.size { pulse % 2 == 0 and tune[pulse] is not none }
+  spec is_inners = any pulse in 0..tune.size { pulse % 2 == 1 and tune[pulse] is not none }
+  claim if succeeds { result.title == title and result.tune == tune }
+  claim (fails :no_notes) == (not is_outers and not is_inners)
+  claim (fails :all_one_players(:outer)) == (is_outers and not is_inners)
+  claim (fails :all_one_players(:inner)) == (is_inners and not is_outers)
 
   has_outer = puzzle.has_note_on(tune, parity: 0)
   has_inner = puzzle.has_note_on(tune, parity: 1)

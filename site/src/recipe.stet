@@ -33,6 +33,8 @@ pub fn Recipe.start(self) -> Rings {
 
 // Anyone can forge a link, so this returns none if the puzzle would break a rule.
 pub fn Recipe.puzzle(self) -> Puzzle? {
+  claim if result is some(made) { made.tune == @tune and made.start == @start() }
+
   if unicode.trim(@title).is_empty() or unicode.grapheme_count(@title) > longest_title {
     return none
   }
@@ -46,6 +48,8 @@ pub fn Recipe.puzzle(self) -> Puzzle? {
 
 // Each pulse has a byte, with the tune's note or a 0 in its high half, and the bar in its low half.
 pub fn Recipe.code(self) -> Text {
+  claim Recipe.from_code(result) == self
+
   pulses = List.filled_by(@bars.size, pulse => u8(16 * (@tune[pulse] else 0) + @bars[pulse]))
   seal.seal(concat([[format, u8(@par), @turn, u8(pulses.size)], pulses, @title]))
 }
