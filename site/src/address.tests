@@ -66,7 +66,7 @@ test "a link that's damaged or forged says so, offers the list, and changes noth
   tab.visit(link)
   make_move(tab, :reverse(0))
   saved = all_that_is_saved(tab)
-  changed = ["A", "#", "&", "%", "é"].map(it => "{link[..30]}{it}{link[31..]}")
+  changed = ["A", "#", "&", "%", "%ff", "+", "é"].map(it => "{link[..30]}{it}{link[31..]}")
   forged = [link_to(Recipe { ..honest, par: 3 }), link_to(Recipe { ..honest, title: "" })]
   for damaged in changed + forged + [link[..link.size - 1], "/?handmade="] {
     tab.visit(damaged)
