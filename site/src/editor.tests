@@ -1,7 +1,7 @@
 import test_tabs { BrowserTab, css, open_blank_tab, open_tab, role, wait }
 import ./helpers {
-  SilentSpeaker, all_that_is_saved, drafted, follow_hint, handmade_tiles, heading, lamb, moves_line,
-  note_at, open_editor, prompt, tune_to_find, win_handmade, write_tune,
+  SilentSpeaker, all_that_is_saved, drafted, follow_hint, handmade_tiles, heading, hide_as, lamb,
+  moves_line, note_at, open_editor, prompt, rings_shown, tune_to_find, win_handmade, write_tune,
 }
 import ./speaker { Speaker }
 
@@ -111,12 +111,6 @@ test "the draft's cursor waits for the speakers, and marks nothing of the puzzle
   expect Speaker.play.calls.map(call => Int(call.args.tone.bar)) == [1, 1]
 }
 
-fn hide_as(tab: BrowserTab, typed: Str, par: Int) {
-  tab.type("Title", typed)
-  tab.click("Par {par}")
-  tab.click("Hide it")
-}
-
 fn tab_with_draft(notes: Str) -> BrowserTab {
   tab = open_tab("/")
   open_editor(tab)
@@ -126,16 +120,6 @@ fn tab_with_draft(notes: Str) -> BrowserTab {
 
 fn ring_sizes(tab: BrowserTab) -> (Int, Int) {
   (tab.count(css(".fragment.outer")), tab.count(css(".fragment.inner")))
-}
-
-// Each bar on the rings, and where it's drawn.
-fn rings_shown(tab: BrowserTab) -> (List<Text>, List<Text?>) {
-  wait(2s)
-  places = ["Outer", "Inner"].map(ring => {
-    tab.attribute(css("[aria-label='{ring} fragment 1'] .tray"), "d")
-  })
-
-  (tab.texts(css("#wheel .note")), places)
 }
 
 const title = "Für Aiko & 友 #1 <b>?"

@@ -120,6 +120,11 @@ pub fn open_own(made: Recipe, asked: Par) {
   if made.par < asked { @missed_par = asked }
 }
 
+// Returns false if another tab has just played it, or removed it.
+pub fn remove_own(code: Str) -> Bool { @handmade.change(it => it.remove(code)) }
+
+pub fn restore_own(code: Str) { @handmade.change(it => it.restore(code)) }
+
 task keep_address {
   restart on @address
 

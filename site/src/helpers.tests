@@ -1,4 +1,4 @@
-import test_tabs { BrowserTab, css }
+import test_tabs { BrowserTab, css, wait }
 import ./hider
 import ./music
 import ./recipe { Par, Recipe }
@@ -38,6 +38,16 @@ fn bar_at(point: Str) -> Text {
     point.words().list().filter_map(word => word.to_float()) else panic("{point} is no point")
   line = [88.0, 105.0, 122.0, 139.0, 156.0].find(x.hypot(y).round())
   "{1 + (line else panic("{point} is off the stave"))}"
+}
+
+// Each bar on the rings, and where it's drawn.
+pub fn rings_shown(tab: BrowserTab) -> (List<Text>, List<Text?>) {
+  wait(2s)
+  places = ["Outer", "Inner"].map(ring => {
+    tab.attribute(css("[aria-label='{ring} fragment 1'] .tray"), "d")
+  })
+
+  (tab.texts(css("#wheel .note")), places)
 }
 
 pub fn prompt(tab: BrowserTab) -> Text { tab.texts(css(".prompt p")).join("") }
@@ -153,6 +163,12 @@ pub fn write_tune(tab: BrowserTab, notes: Str) {
   for pulse, note in music.read_tune(notes) {
     if note is some(bar) { tab.click(note_at(pulse, bar)) }
   }
+}
+
+pub fn hide_as(tab: BrowserTab, typed: Str, par: Int) {
+  tab.type("Title", typed)
+  tab.click("Par {par}")
+  tab.click("Hide it")
 }
 
 // The notes in the editor, with a dot for each rest.

@@ -19,10 +19,10 @@ fn shape_of(number: Number) -> Text? {
   geometry.melody_line(written.puzzle.tune)
 }
 
+fn name_of(recipe: Recipe) -> Text { "{recipe.title}, par {recipe.par}" }
+
 pub view PuzzleList(on.close, on.make) {
   live won = game.played_compositions.filter(number => game.medal(number) is not none)
-  live handmade =
-    game.shelf.listed().filter_map(code => Recipe.from_code(code).map(it => (code, it)))
 
   // Composing hundreds of tunes at once would hold up the list and the music.
   task draw_shapes {
@@ -48,7 +48,13 @@ pub view PuzzleList(on.close, on.make) {
   found =
     List.filled_by(songs.size, index => index + 1).count(number => game.medal(number) is not none)
 
-  <dialog.Dialog class="puzzles" aria-label="Puzzles" on.close={on.close()}>
+  // A removal passes the focus on, so a held Enter would clear one tile after another.
+  <dialog.Dialog
+    class="puzzles"
+    aria-label="Puzzles"
+    on.close={on.close()}
+    on.keydown={if event.key == "Enter" and event.repeat { event.prevent_default() }}
+  >
     <header>
       <h2>"Puzzles"</h2>
       <p>"{found} of {songs.size} found"</p>
@@ -69,14 +75,7 @@ pub view PuzzleList(on.close, on.make) {
         "Compose a new one"
       </button>
     </footer>
-    if not @handmade.is_empty() {
-      <h3>"Handmade"</h3>
-      <ol class="handmade">
-        for (code, recipe) in @handmade key code {
-          <li><HandmadeTile code={code} recipe={recipe} on.choose={choose(:handmade(code))}/></li>
-        }
-      </ol>
-    }
+    <Handmade on.choose={choose(:handmade(value))}/>
     if not game.played_compositions.is_empty() {
       <h3>"Composed puzzles"</h3>
       <ol class="composed">
@@ -86,6 +85,75 @@ pub view PuzzleList(on.close, on.make) {
       </ol>
     }
   </dialog.Dialog>
+}
+
+view Handmade(on.choose: Text) {
+  live listed = game.shelf.listed().filter_map(code => Recipe.from_code(code).map(it => (code, it)))
+  live has_played_own =
+    @listed.any(((code, _)) => game.shelf.record(code).is_mine and not game.shelf.can_remove(code))
+
+  // What has been removed since the list opened, with the latest last.
+  var removed = List<(Text, Recipe)>()
+  var put_back: Recipe? = none
+
+  fn remove(code: Text, recipe: Recipe, at: Size) {
+    if not game.remove_own(code) { return }
+    @removed.push((code, recipe))
+    @put_back = none
+    (neighbor, _) = @listed.get(at) else @listed.last() else return Window.focus("undo-removal")
+    Window.focus("{if game.shelf.can_remove(neighbor) { "remove" } else { "tile" }}-{neighbor}")
+  }
+
+  fn undo() {
+    (code, recipe) = @removed.pop() else return
+    game.restore_own(code)
+    @put_back = recipe
+    if @removed.is_empty() { Window.focus("tile-{code}") }
+  }
+
+  if not @listed.is_empty() {
+    <h3>"Handmade"</h3>
+    <ol class="handmade">
+      for at, (code, recipe) in @listed key code {
+        <li>
+          <HandmadeTile code={code} recipe={recipe} on.choose={on.choose(code)}/>
+          if game.shelf.can_remove(code) {
+            // Several tries at one tune have the same name, so only their places tell them apart.
+            <button
+              id="remove-{code}"
+              class="plain remove"
+              aria-label="Remove {name_of(recipe)}"
+              aria-description="Tile {at + 1} of {@listed.size}"
+              on.click={remove(code, recipe, at)}
+            >
+              "Remove"
+            </button>
+          }
+        </li>
+      }
+    </ol>
+    if @has_played_own {
+      <p class="kept">
+        "A puzzle that’s won or unfinished has no Remove, so that you can find it again."
+      </p>
+    }
+  }
+  <div class="removal" class.has-news={@put_back is not none or not @removed.is_empty()}>
+    <p role="status">
+      // The key has a screen reader told again when the words are the same.
+      <span key={@removed.size}>
+        if @put_back is some(recipe) { <bdi>{recipe.title}</bdi>", par {recipe.par}, is back. " }
+        if @removed.last() is some((_, recipe)) {
+          <bdi>{recipe.title}</bdi>", par {recipe.par}, was removed."
+        }
+      </span>
+    </p>
+    if @removed.last() is some((_, recipe)) {
+      <button id="undo-removal" aria-description="Puts back {name_of(recipe)}" on.click={undo()}>
+        "Undo"
+      </button>
+    }
+  </div>
 }
 
 view NumberedTile(number: Number, on.choose) {
@@ -111,8 +179,9 @@ view HandmadeTile(code: Text, recipe: Recipe, on.choose) {
   record = game.shelf.record(code)
 
   <Tile
+    id="tile-{code}"
     address={:handmade(code)}
-    name="{recipe.title}, par {recipe.par}"
+    name={name_of(recipe)}
     medal={record.medal}
     shape={record.medal.map(_ => geometry.melody_line(recipe.tune))}
     until_won={if record.bookmark == Bookmark {} { "yours" } else { "unfinished" }}
@@ -133,6 +202,7 @@ view Tile(
   until_won: Text?,
   children: view(),
   on.choose,
+  ...button,
 ) {
   standing = match medal {
     none => until_won.map(word => ", {word}") else ""
@@ -146,6 +216,7 @@ view Tile(
     aria-label="{name}{standing}"
     aria-current={game.address == address}
     on.click={on.choose()}
+    ...
   >
     <svg class="shape" viewBox="-165 -165 330 330" aria-hidden="true">
       if shape is some(line) { <path d={line}/> } else { <circle r="120"/> }
