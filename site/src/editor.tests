@@ -229,10 +229,10 @@ test "a tune can be written and hidden when the browser has no room to save it" 
   expect heading(tab) == "A" and tune_to_find(tab) == lamb
 }
 
-test "the help explains making and sending a puzzle" {
+test "the help explains making, sending and removing a puzzle" {
   tab = open_tab("/")
   tab.click("How to play")
-  for name in ["Make a puzzle", "Hide it", "Copy link", "Handmade"] {
+  for name in ["Make a puzzle", "Hide it", "Copy link", "Handmade", "Remove takes"] {
     expect tab.has_text(css("dialog"), name)
   }
 }

@@ -44,6 +44,12 @@ pub view Help(on.close) {
       "lists those that you hid under Handmade, with any that you were sent and have played. Each "
       "has its own win and star."
     </p>
+    <p>
+      <strong>"Remove"</strong>" takes a puzzle that you hid out of the list, and "
+      <strong>"Undo"</strong>" puts it back until the list closes. Its link goes on working, and "
+      "it’s listed again if you play it. One that’s won or unfinished has no Remove. If you’ve only "
+      "made moves on it, with no hint, Start over gives it one again."
+    </p>
     <div class="wide-only"><shortcuts.Sheet commands={keys.commands}/></div>
     <p class="source">
       "The idea comes from the amadinda, the log xylophone of Buganda, in Uganda, whose composers have "
