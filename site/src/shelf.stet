@@ -57,6 +57,14 @@ pub fn Shelf.remove(edit self, code: Str) -> Bool {
   claim if result { @record(code) == Record {} } else { identical(self, old self) }
   claim @differs_only_at(code, old self) and @records.keys() == old @records.keys()
 
+  // Whatever is removed, no win, star, move or hint is lost, or is left with no tile.
+  claim every played: Text {
+    was = (old self).record(played)
+    if was.medal is not none or was.bookmark != Bookmark {} {
+      @record(played) == was and @listed().has(played)
+    }
+  }
+
   if not @can_remove(code) { return false }
   @records[code] = Record {}
   true
