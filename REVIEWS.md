@@ -54,3 +54,76 @@ unfinished must open from there.
   search of every move agreed with 479 pars, and with 52 refusals of a tune that's always produced. It
   gave up on 435 larger puzzles.
 - **Time:** the slowest of those tunes took up to 0.56 s to hide in Chromium.
+
+## 2027-01-09, of 59ec761
+
+This review looked where the one above didn't, and found three bugs. Everything below was seen in the
+built page, in Chromium. Touch screens were emulated.
+
+### Bug: dragging an inner fragment onto an outer one usually turns the ring instead
+
+**Input.** Open `?puzzle=3`, which teaches trading, and press **Hint**. It says "Trade the glowing ones,
+outer fragment 2 and inner fragment 3". Drag the middle of the glowing inner one straight to the middle
+of the glowing outer one, and let go.
+
+**Right answer.** They're traded, which wins. The README and How to play say "Trade by dragging a
+fragment to the other ring", and the same drag the other way round does win.
+
+**What it did.** It turned the inner ring three steps counterclockwise, traded nothing, counted a move
+and used up the hint. Fast and slow drags do the same, as does a finger. In puzzles 3 and 12, 32 of the
+41 straight drags from an inner fragment to an outer one turned the ring: all but those to the nearest
+one. All 41 from outer to inner traded. The tests do want a turn that drifts over the other ring to
+stay a turn, but this drag leaves its ring and never goes round it.
+
+### Bug: Back shows an unfinished puzzle as it once was, and the next move erases the newer ones
+
+**Input.** In one tab, open `?puzzle=500` and press W. Type the page's bare address, choose No. 500 in
+**Puzzles**, and press S, W, S, W, which gives "5 moves · par 3". Press the browser's Back button. Then
+press S, and reload.
+
+**Right answer.** 5 moves after Back, and 6 at the end, since "an unfinished puzzle is found as it was
+left". The README's only exception is a second tab, and there's none here.
+
+**What it did.** "1 move" after Back, and "2 moves" at the end. The later moves are gone, with no
+warning. Pressing Hint in place of S erases them too. A win made in between is kept.
+
+### Bug: on a phone, the page is wider than the screen
+
+**Input.** Open `?puzzle=12` on a touch screen 360 px wide. A narrow window with a mouse doesn't show
+this, since its text and buttons are smaller.
+
+**Right answer.** The page fits, as it does with a mouse at that width.
+
+**What it did.** It's 394 px wide, and scrolls sideways. **Hint** runs from 315 to 394 px, so its word
+is off the screen. The list and the editor are pushed off too, which cuts the editor's Close button and
+its last column of notes. It also overflows at 375 px, and at the ticket's 390 px, there by 4 px at
+first and by 14 at ten moves. It fits at 412. The font was Liberation Sans, and a phone's will differ.
+
+### For the owner to decide
+
+1. **Typing into a full title deletes its end.** With "Happy birthday to you, dear Grandma Rose", which
+   is 40 characters, type "Oh " at the start. It now ends "Grandma R", and Ctrl+Z doesn't bring the rest
+   back.
+2. **Hide it can open an earlier try, with its moves and hint.** A tune with no rests has few starts at
+   par 1. Hiding `123454321234543215` for the third time, under one title, gave a link that had been
+   played. It opened at "3 moves · par 1" and added no tile, though the README says "scrambles them
+   afresh".
+3. **Playing the draft forgets a pause.** Pause the rings, play and stop the draft, close the editor and
+   turn a ring. The music starts, though a move starts it only "unless you've paused it".
+4. **The letter keys need a Latin layout.** With a Russian one, the key in W's place does nothing.
+
+### Tried, with no fault found
+
+- **Par and hints, on large puzzles too:** a separate search, with a table of every order of up to ten
+  fragments, agreed with all 262 pars that it was given. Those were the twelve written puzzles, 100
+  composed ones and 150 handmade ones, and 85 had ten fragments. After 25 random moves on each, the
+  hints won in just the fewest moves, and none took over 20 ms.
+- **The sound that comes out:** each of the twelve bars has its pitch, nothing clips, even after a win,
+  and three minutes of play piled up no audio nodes. Nobody listened.
+- **Presses:** a double click on Make a puzzle, Hide it and Compose a new one, at six window sizes,
+  pressed nothing that came up under it. Also a second finger in a drag, a cancelled touch, Caps Lock,
+  and shortcuts with How to play open.
+- **The editor:** a title typed through an input method, shortening and clearing a draft as it plays,
+  and hiding a tune from the damaged link's page.
+- **Storage:** if it's blocked, the page plays and says that it can't save. If what's saved is cut
+  short, the page starts afresh and keeps a copy of the text.
