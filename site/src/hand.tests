@@ -1,6 +1,10 @@
 import test_tabs { BrowserTab, css, open_blank_tab, open_tab, wait }
-import ./geometry { polar }
-import ./helpers { SilentSpeaker, low_notes, moves_line, notes_of, saved_wins }
+import ./composer
+import ./geometry { Point, polar }
+import ./helpers {
+  SilentSpeaker, low_notes, make_move, moves_line, notes_of, prompt, rings_shown, saved_wins,
+}
+import ./rings { Rings }
 import ./speaker { Speaker }
 
 with test_tabs, Speaker = SilentSpeaker {}
@@ -49,6 +53,51 @@ test "a fragment that's carried to the other ring is traded" {
   expect notes_of(tab, "Outer fragment 1") == "9 4 11"
   expect notes_of(tab, "Inner fragment 1") == "5 11 10"
   expect moves_line(tab) == "1 move · par 1" and tab.is_disabled("Reverse")
+}
+
+fn middle_of(rings: Rings, seat: Size) -> Point {
+  pose = geometry.pose_of(rings, seat)
+  polar(pose.angle, pose.radius)
+}
+
+// The mouse goes in eight moves, as a test's finger does.
+fn drag_straight(tab: BrowserTab, from: Point, to: Point, by_finger: Bool) {
+  wheel = css("#wheel")
+  if by_finger {
+    tab.finger_down(wheel, from.x, from.y)
+    tab.finger_move(wheel, to.x, to.y)
+    return tab.finger_up()
+  }
+
+  tab.point_at(wheel, from.x, from.y)
+  tab.pointer_down()
+  for step in 1..=8 {
+    share = F64(step) / 8.0
+    tab.point_at(wheel, from.x + (to.x - from.x) * share, from.y + (to.y - from.y) * share)
+  }
+
+  tab.pointer_up()
+}
+
+test "puzzle 3 is won by dragging inner fragment 3 straight to outer fragment 2" {
+  set_time_limit(120s)
+  by_finger = each(false, true)
+  tab = open_blank_tab()
+  if by_finger { tab.add_touch_screen() }
+  tab.visit("/?puzzle=3")
+  start = composer.song(3).puzzle.start
+  drag_straight(tab, middle_of(start, 6), middle_of(start, 1), by_finger)
+  expect prompt(tab) == "There it is. Found in 1 move, the fewest possible."
+}
+
+test "a ring that's dragged half way round has turned, though the hand ends on the other" {
+  tab = open_tab("/?puzzle=3")
+  drag_through(tab, List.filled_by(13, step => (45.0 + 15.0 * F64(step), inner)))
+  for radius in [240.0, 270.0, outer] { point(tab, 225.0, radius) }
+  tab.pointer_up()
+  turned = open_tab("/?puzzle=3", browser: "other")
+  make_move(turned, :turn(:inner, 6))
+  expect rings_shown(tab) == rings_shown(turned) and moves_line(tab) == "1 move · par 1"
 }
 
 test "a drag that comes back to its start neither moves nor picks anything" {
