@@ -2,7 +2,8 @@ import test_tabs { BrowserTab, css, open_blank_tab, open_tab, wait }
 import ./composer
 import ./geometry { Point, polar }
 import ./helpers {
-  SilentSpeaker, low_notes, make_move, moves_line, notes_of, prompt, rings_shown, saved_wins,
+  SilentSpeaker, fragment_in, low_notes, make_move, moves_line, notes_of, prompt, rings_shown,
+  saved_wins,
 }
 import ./rings { Rings }
 import ./speaker { Speaker }
@@ -90,7 +91,34 @@ test "puzzle 3 is won by dragging inner fragment 3 straight to outer fragment 2"
   expect prompt(tab) == "There it is. Found in 1 move, the fewest possible."
 }
 
+test "each straight drag between the rings does what pressing its two fragments does" {
+  set_time_limit(5m)
+  (number, by_finger) = each((3, false), (12, false), (3, true))
+  tab = open_blank_tab()
+  if by_finger { tab.add_touch_screen() }
+  tab.set_reduced_motion(true)
+  tab.set_frame_rate(4)
+  tab.visit("/?puzzle={number}")
+  for _ in 0..2 { tab.press("p") }
+  start = composer.song(number).puzzle.start
+  for on_outer in 0..start.per_ring() {
+    for on_inner in start.per_ring()..start.fragments.size {
+      for seat in [on_outer, on_inner] { tab.click(fragment_in(seat, start.per_ring())) }
+      pressed = (tab.texts(css("#wheel .note")), low_notes(tab), prompt(tab))
+      for (from, to) in [(on_outer, on_inner), (on_inner, on_outer)] {
+        tab.press("ctrl+z")
+        drag_straight(tab, middle_of(start, from), middle_of(start, to), by_finger)
+        expect (tab.texts(css("#wheel .note")), low_notes(tab), prompt(tab)) == pressed
+        expect moves_line(tab).starts_with("1 move")
+      }
+
+      tab.press("ctrl+z")
+    }
+  }
+}
+
 test "a ring that's dragged half way round has turned, though the hand ends on the other" {
+  set_time_limit(120s)
   tab = open_tab("/?puzzle=3")
   drag_through(tab, List.filled_by(13, step => (45.0 + 15.0 * F64(step), inner)))
   for radius in [240.0, 270.0, outer] { point(tab, 225.0, radius) }
