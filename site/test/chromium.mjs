@@ -52,7 +52,6 @@ async function openTab(send, address, prepare) {
   const { sessionId } = await send("Target.attachToTarget", { targetId, flatten: true })
   await send("Page.enable", {}, sessionId)
   await send("Page.addScriptToEvaluateOnNewDocument", { source: `(${prepare})()` }, sessionId)
-  await send("Page.navigate", { url: address }, sessionId)
 
   // Calls a function in the page, as though the person had just clicked.
   async function run(code, ...args) {
@@ -73,13 +72,46 @@ async function openTab(send, address, prepare) {
     return send("Emulation.setDeviceMetricsOverride", screen, sessionId)
   }
 
-  const deadline = Date.now() + 60_000
-  while (await run(() => document.querySelector("#wheel") === null)) {
-    if (Date.now() > deadline) throw new Error("the page never drew its wheel")
-    await new Promise(resolve => setTimeout(resolve, 50))
+  async function press(key) {
+    for (const type of ["keyDown", "keyUp"]) {
+      await send("Input.dispatchKeyEvent", { type, key }, sessionId)
+    }
   }
 
-  return { run, click, resize, close: () => send("Target.closeTarget", { targetId }) }
+  // Sends a command that leaves the page, and waits until the next has been drawn.
+  async function leave(method, params) {
+    await run(() => {
+      window.isLeaving = true
+      for (const name of ["pageshow", "popstate"]) {
+        addEventListener(name, () => { window.isLeaving = false })
+      }
+    })
+
+    await send(method, params, sessionId)
+    const deadline = Date.now() + 60_000
+    const hasArrived = () => !window.isLeaving && document.querySelector("main") !== null
+
+    // A call fails if the page goes while it's being made.
+    while (!await run(hasArrived).catch(() => false)) {
+      if (Date.now() > deadline) throw new Error("the page was never drawn")
+      await new Promise(resolve => setTimeout(resolve, 50))
+    }
+
+    await run(() => new Promise(resolve => requestAnimationFrame(() => setTimeout(resolve))))
+  }
+
+  const visit = query => leave("Page.navigate", { url: new URL(query, address).href })
+  const reload = () => leave("Page.reload", {})
+
+  // Back is -1, and Forward is 1.
+  async function go(steps) {
+    const { entries, currentIndex } = await send("Page.getNavigationHistory", {}, sessionId)
+    await leave("Page.navigateToHistoryEntry", { entryId: entries[currentIndex + steps].id })
+  }
+
+  await visit(address)
+  const close = () => send("Target.closeTarget", { targetId })
+  return { run, click, press, resize, visit, reload, go, close }
 }
 
 export async function launch() {
