@@ -38,3 +38,70 @@ for (const [key, moves] of [["s", "6 moves · par 3"], ["h", "5 moves · par 3"]
     await tab.close()
   })
 }
+
+test("Back opens the puzzle in its address, when a # has kept both entries on one page", async () => {
+  const tab = await browser.open(noteReturns, "?puzzle=500")
+  await tab.press("w")
+  const left = await shown(tab)
+  await tab.visit("/?puzzle=500#top")
+  await tab.click("Puzzles")
+  await tab.click("The Ferry")
+  await tab.go(-1)
+  assert.deepEqual(await shown(tab), left)
+  await tab.go(1)
+  assert.equal((await shown(tab)).title, "No. 3 The Ferry")
+  await tab.close()
+})
+
+// Each with the keys that win it from its start.
+const puzzles = [
+  ["numbered", "?puzzle=1", "aaaa"],
+  ["handmade", "?handmade=AQEPIBEJDCIMCTMJDAkMCVUJDEQMCTMJIgkMCTMJDCIMCREJSGVyb24.caedeba6", "s"],
+]
+
+// The rings, and the wins and unfinished puzzles that the list has.
+async function shownWithList(tab) {
+  await tab.click("Puzzles")
+  const tiles = await tab.run(() => [...document.querySelectorAll(".tile")].map(it => it.ariaLabel))
+  await tab.click("Close")
+  return { ...await shown(tab), tiles }
+}
+
+for (const [kind, query, winningKeys] of puzzles) {
+  async function win(tab) {
+    await tab.click("Start over")
+    for (const key of winningKeys) await tab.press(key)
+  }
+
+  const deeds = {
+    "a move": tab => tab.press("w"),
+    "a hint": tab => tab.press("h"),
+    "starting over": tab => tab.click("Start over"),
+    "a win": win,
+  }
+
+  for (const [direction, steps] of [["Back", -2], ["Forward", 2]]) {
+    for (const [name, deed] of Object.entries(deeds)) {
+      test(`${direction} shows a ${kind} puzzle as a reload does, after ${name} on another visit`, async () => {
+        const tab = await browser.open(noteReturns, query)
+        await tab.visit("?puzzle=2")
+        await tab.visit(query)
+        if (direction === "Back") await tab.go(steps)
+        await tab.press("w")
+        await tab.go(-steps)
+        await tab.reload()
+        await deed(tab)
+        await tab.reload()
+        const left = await shownWithList(tab)
+
+        await tab.go(steps)
+        assert.ok(await tab.run(() => window.wasKeptAlive), "the browser loaded the page afresh")
+        assert.deepEqual(await shownWithList(tab), left)
+        await win(tab)
+        const verdict = await tab.run(() => document.querySelector(".prompt p").textContent)
+        assert.match(verdict, name === "a hint" ? /with help/ : /the fewest possible/)
+        await tab.close()
+      })
+    }
+  }
+}
