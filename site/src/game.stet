@@ -131,6 +131,24 @@ task keep_address {
   router.replace(@address.query())
 }
 
+// Entries in the history that once differed only by a # share one page.
+task follow_address {
+  restart on router.url
+
+  if address_asked_for() is some(asked) and asked != @address { open(asked) }
+}
+
+// Back and Forward can wake the page with its vars as they were, however much has been saved since.
+task reopen_on_waking {
+  loop {
+    await Window.wait_for(["pagehide"])
+    await Window.wait_for(["pageshow"])
+    @bookmarks.read_again()
+    @handmade.read_again()
+    open(@address)
+  }
+}
+
 pub fn open_next() {
   open(:numbered(match @address {
     :numbered(number) => Number.of(number + 1) else 1
