@@ -1,6 +1,7 @@
 import test_tabs { BrowserTab, open_blank_tab, open_tab }
 import ./helpers {
-  SilentSpeaker, heading, make_move, moves_line, notes_of, saved_wins, solve_first_puzzle,
+  SilentSpeaker, handmade_tiles, heading, lamb_recipe, link_to, make_move, moves_line, notes_of,
+  saved_wins, solve_first_puzzle,
 }
 import ./speaker { Speaker }
 
@@ -123,6 +124,30 @@ test "two tabs keep each other's moves" {
   for tab in [first, second] { tab.reload() }
 
   expect (moves_line(first), moves_line(second)) == ("2 moves · par 2", "1 move · par 2")
+}
+
+test "a hint in a second tab leaves the first one's moves, and counts against a star" {
+  (first, second) = (open_tab("/?puzzle=500"), open_tab("/?puzzle=500"))
+  for key in "w s w s w".words() { first.press(key) }
+  second.click("Hint")
+  first.reload()
+  expect moves_line(first) == "5 moves · par 3"
+  first.click("Start over")
+  for move in shortest_route_of(500) { make_move(first, move) }
+
+  expect moves_line(first) == "3 moves · par 3"
+  expect saved_wins(first) == `{"medals":[[500,"found"]]}`
+}
+
+test "undoing nothing in a second tab leaves a link's moves, and its tile" {
+  link = link_to(lamb_recipe("A", 4))
+  (first, second) = (open_tab(link), open_tab(link))
+  for key in "w s w".words() { first.press(key) }
+  first.close()
+  second.press("ctrl+z")
+  second.reload()
+  expect moves_line(second) == "3 moves · par 4"
+  expect handmade_tiles(second) == ["A par 4 unfinished"]
 }
 
 test "saved moves are taken up only if they can be played, and leave the puzzle unsolved" {
