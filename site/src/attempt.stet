@@ -9,6 +9,37 @@ import ./rings { Move, Rings }
 pub data Bookmark { moves: List<Move> = [], was_helped: Bool = false }
 pub Bookmark is Json
 
+// Follows a press that took one tab from `before` to `now`. Another tab may have saved these moves.
+pub fn Bookmark.follow(
+  edit self,
+  before: Attempt,
+  now: Attempt,
+  is_solved: Bool,
+  was_helped: Bool,
+) {
+  spec has_moved = now.rings != before.rings
+  claim if has_moved and is_solved { self == Bookmark {} }
+  claim if has_moved and not is_solved {
+    @moves == now.moves and @was_helped == (old @was_helped or was_helped)
+  }
+
+  claim if not has_moved and old @moves == before.moves { @moves == now.moves }
+
+  // A press that moves nothing costs no other tab its moves, and only a win makes up for a hint.
+  claim has_moved or @moves == old @moves or old @moves == before.moves
+  claim if not has_moved and now.moves == before.moves { self == old self }
+  claim if old @was_helped and not @was_helped { has_moved and is_solved }
+
+  if now.rings == before.rings {
+    // Start over can clear moves that cancel out.
+    if @moves == before.moves { @moves = now.moves }
+  } else if is_solved {
+    self = Bookmark {}
+  } else {
+    self = Bookmark { moves: now.moves, was_helped: @was_helped or was_helped }
+  }
+}
+
 pub type Attempt { start: Rings, pub readonly rings: Rings, pub readonly moves: List<Move> = [] }
   // The moves that are counted lead to the rings that are shown, so none of them is free.
   claim @rings.layout() == replayed(@start.layout(), @moves)

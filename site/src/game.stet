@@ -85,19 +85,18 @@ fn bookmark() -> Bookmark {
   }
 }
 
-// A win clears the bookmark, so the puzzle can be played again for a star.
-fn save_bookmark() {
-  place = if @is_solved {
-    Bookmark {}
-  } else {
-    Bookmark { moves: @attempt.moves, was_helped: @was_helped }
-  }
-
+// Changes the newest that's saved, which may be another tab's.
+fn change_bookmark(change: pure fn(edit Bookmark)) {
   match @address {
     :numbered(number) => @bookmarks.change(it => {
-      if place == Bookmark {} { _ = it.swap_remove(number) } else { it[number] = place }
+      change(edit it.get_or_insert(number, Bookmark {}))
+      if it.get(number) == Bookmark {} { _ = it.swap_remove(number) }
     })
-    :handmade(code) => @handmade.change(it => it.mark(code, place))
+    :handmade(code) => @handmade.change(it => {
+      var place = it.record(code).bookmark
+      change(edit place)
+      it.mark(code, place)
+    })
   }
 }
 
@@ -157,20 +156,23 @@ pub fn open_next() {
 }
 
 pub fn play(move: Move) {
+  before = @attempt
   @history.change(edit @attempt, it => it.play(move))
 
   // The win is saved before the bookmark is cleared, so a handmade puzzle keeps its place in the
   // list.
   if @is_solved { record_win() }
-  settle(hint: if @is_solved { none } else { hint_after(move) })
+  settle(before, hint: if @is_solved { none } else { hint_after(move) })
 }
 
-// Follows every change to the attempt.
-fn settle(hint: Move? = none) {
+// Follows every press that may have changed the attempt. A win clears the bookmark, so the puzzle
+// can be played again for a star.
+fn settle(before: Attempt, hint: Move? = none) {
   @has_moved = true
   @hint = hint
   put_down()
-  save_bookmark()
+  (now, is_won, had_help) = (@attempt, @is_solved, @was_helped)
+  change_bookmark(it => it.follow(before, now, is_won, had_help))
 }
 
 pub fn ask_for_hint() {
@@ -178,7 +180,7 @@ pub fn ask_for_hint() {
   @hint = solver.shortest_route(@settled_rings, @tune)?.first()
   @was_helped = true
   put_down()
-  save_bookmark()
+  change_bookmark(it => it.was_helped = true)
 }
 
 // A hint to turn counts down as the ring is turned. Any other move uses the hint up.
@@ -200,6 +202,8 @@ pub fn is_hinted(seat: Size) -> Bool {
 }
 
 fn record_win() {
+  // The hint may have been taken in another tab.
+  if bookmark().was_helped { @was_helped = true }
   earned: Medal = if @move_count == @par and not @was_helped { :perfect } else { :found }
   match @address {
     :numbered(number) => @progress.change(it => it.award(number, earned))
@@ -232,16 +236,19 @@ pub fn reverse_picked() {
 }
 
 pub fn undo_move() {
+  before = @attempt
   @history.undo(edit @attempt)
-  settle()
+  settle(before)
 }
 
 pub fn redo_move() {
+  before = @attempt
   @history.redo(edit @attempt)
-  settle()
+  settle(before)
 }
 
 pub fn start_over() {
+  before = @attempt
   @history.change(edit @attempt, it => it.start_over())
-  settle()
+  settle(before)
 }
