@@ -1,6 +1,7 @@
-import test_tabs { css, open_tab, wait }
+import test_tabs { BrowserTab, css, open_blank_tab, open_tab, wait }
 import ./helpers {
-  SilentSpeaker, dots, lamb_recipe, link_to, low_notes, notes_of, open_editor, solve_first_puzzle,
+  SilentSpeaker, dots, lamb_recipe, link_to, low_notes, moves_line, notes_of, open_editor,
+  solve_first_puzzle,
 }
 import ./hider
 import ./music
@@ -66,6 +67,37 @@ test "so does a handmade puzzle with the widest title, and the list that has it"
   tab.click("Puzzles")
   expect not tab.overflows_horizontally(css("dialog"))
   expect tab.bounding_box("Make a puzzle").y < tab.bounding_box(css(".handmade")).y
+}
+
+fn expect_within(tab: BrowserTab, width: Int, targets: [Text]) {
+  expect not tab.overflows_horizontally(css("html, dialog"))
+  for box in targets.flat_map(target => tab.bounding_boxes(target)) {
+    expect 0.0 <= box.x and box.x + box.width <= F64(width)
+  }
+}
+
+test "puzzle 12 and the dialogs fit a phone's touch screen, and a window of 320 px" {
+  set_time_limit(120s)
+  (width, is_touch) = each((320, true), (360, true), (375, true), (390, true), (320, false))
+  tab = open_blank_tab()
+  if is_touch { tab.add_touch_screen() }
+  tab.resize(width, 700)
+  tab.visit("/?puzzle=12")
+  expect_within(tab, width, ["Hint"])
+  for key in "w s ".repeat(5).words() { tab.press(key) }
+  expect moves_line(tab) == "10 moves · par 6"
+  expect_within(tab, width, ["Hint"])
+  for name in ["Puzzles", "How to play"] {
+    tab.click(name)
+    expect_within(tab, width, [css("dialog"), "Close"])
+    tab.click("Close")
+  }
+
+  open_editor(tab)
+  for length in [18, 24, 30, 32] {
+    tab.click("{length} pulses")
+    expect_within(tab, width, [css("dialog"), "Close", css(".column")])
+  }
 }
 
 test "in a long loop, a repeated note's circle is clear of the next one's digit" {
