@@ -67,9 +67,10 @@ async function openTab(send, address, prepare) {
     buttons.find(button => (button.ariaLabel ?? button.textContent) === name).click()
   }, label)
 
-  function resize(width, height) {
-    const screen = { width, height, deviceScaleFactor: 1, mobile: false }
-    return send("Emulation.setDeviceMetricsOverride", screen, sessionId)
+  async function resize(width, height, isPhone = false) {
+    const screen = { width, height, deviceScaleFactor: 1, mobile: isPhone }
+    await send("Emulation.setTouchEmulationEnabled", { enabled: isPhone }, sessionId)
+    await send("Emulation.setDeviceMetricsOverride", screen, sessionId)
   }
 
   async function press(key) {
