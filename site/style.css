@@ -65,7 +65,7 @@ main > * { grid-column: 2 }
 .intro h2 { font-size: 2rem; font-weight: 500; line-height: 1.2 }
 .intro small { margin-inline-end: 4px; color: var(--gold); font-size: 0.55em; font-style: italic }
 .intro bdi { display: block; font-size: 1.6rem; overflow: clip; overflow-clip-margin: 0.5em; overflow-wrap: anywhere; white-space: pre-wrap }
-.intro > button { margin-inline-start: -9px }
+.intro > button { margin-inline-start: -8px }
 .intro > p { min-height: 3em; color: var(--faint) }
 .intro > .notice { color: var(--gold) }
 
@@ -73,7 +73,7 @@ main.damaged { display: flex; flex-direction: column; align-items: center; justi
 .damaged h2 { font-size: 2rem; font-weight: 500 }
 .damaged p { max-width: 28em; color: var(--faint) }
 
-.panel { display: grid; gap: 8px; padding: 12px 16px; border: 1px solid var(--edge); border-radius: 16px; background: var(--panel) }
+.panel { display: grid; grid-template-columns: minmax(0, 1fr); gap: 8px; padding: 12px 16px; border: 1px solid var(--edge); border-radius: 16px; background: var(--panel) }
 .panel > :is(header, footer) { display: flex; align-items: center; justify-content: space-between; gap: 6px 10px; flex-wrap: wrap }
 .panel h3 { font-size: 1.15rem; font-weight: 500 }
 .panel > :is(p, footer) { color: var(--faint); font-size: 0.875rem }
@@ -83,12 +83,16 @@ main.damaged { display: flex; flex-direction: column; align-items: center; justi
   .page { padding: 8px 12px 24px }
   .panel { padding-inline: 12px }
   .masthead { gap: 6px }
-  .masthead h1 { font-size: 1.25rem }
+  .masthead h1 { font-size: 1.25rem; line-height: 1.1; white-space: normal }
   .masthead p { display: none }
   main { display: flex; flex-direction: column; height: auto; max-width: 620px; margin-inline: auto }
   .masthead { margin-bottom: 8px }
   .intro { align-self: auto }
   .intro h2 { font-size: 1.6rem }
+}
+
+@media (max-width: 379px) {
+  .page { padding-inline: 8px }
 }
 
 /* Written notes look the same in the tune's card and in the middle of the wheel. */

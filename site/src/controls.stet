@@ -93,29 +93,31 @@ fn verdict() -> Text {
 pub view MoveBar() {
   <div class="move-bar">
     <p>"{game.move_count.with_noun("move", "moves")} · par {game.par}"</p>
-    <button
-      class="icon ghost"
-      aria-label="Undo"
-      data-tip="Undo"
-      disabled={not game.can_undo}
-      on.click={game.undo_move()}
-    >
-      <Icon name={icons.undo_2}/>
-    </button>
-    <button
-      class="icon ghost"
-      aria-label="Redo"
-      data-tip="Redo"
-      disabled={not game.can_redo}
-      on.click={game.redo_move()}
-    >
-      <Icon name={icons.redo_2}/>
-    </button>
-    <button class="ghost" disabled={game.move_count == 0} on.click={game.start_over()}>
-      "Start over"
-    </button>
-    <button disabled={game.is_solved} on.click={game.ask_for_hint()}>
-      <Icon name={icons.lightbulb}/>"Hint"
-    </button>
+    <div>
+      <button
+        class="icon ghost"
+        aria-label="Undo"
+        data-tip="Undo"
+        disabled={not game.can_undo}
+        on.click={game.undo_move()}
+      >
+        <Icon name={icons.undo_2}/>
+      </button>
+      <button
+        class="icon ghost"
+        aria-label="Redo"
+        data-tip="Redo"
+        disabled={not game.can_redo}
+        on.click={game.redo_move()}
+      >
+        <Icon name={icons.redo_2}/>
+      </button>
+      <button class="ghost" disabled={game.move_count == 0} on.click={game.start_over()}>
+        "Start over"
+      </button>
+      <button disabled={game.is_solved} on.click={game.ask_for_hint()}>
+        <Icon name={icons.lightbulb}/>"Hint"
+      </button>
+    </div>
   </div>
 }

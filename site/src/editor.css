@@ -4,7 +4,7 @@ header { display: flex; align-items: center; justify-content: space-between }
 p { margin-block: 8px 12px; color: var(--faint) }
 b { color: var(--player) }
 
-.choice { display: flex; align-items: center; gap: 10px }
+.choice { display: flex; flex-wrap: wrap; align-items: center; gap: 4px 10px }
 .choice button { min-width: 36px; min-height: 30px }
 .settings { align-items: end; --gap: 12px 20px }
 .title { flex: 1 1 240px }

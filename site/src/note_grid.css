@@ -16,6 +16,10 @@
   .of-24 { --across: 8 }
 }
 
+@media (max-width: 339px) {
+  .of-30 { --across: 6 }
+}
+
 .column { display: grid; gap: 2px; border-radius: 6px }
 .is-sounding { background: rgb(255 209 102 / 0.3); box-shadow: 0 0 0 2px var(--gold) }
 .column span { display: grid; color: var(--faint); font-size: 11px; line-height: 1.2; text-align: center }

@@ -8,7 +8,7 @@ footer p { flex-basis: 220px }
 
 h3 { padding-block: 14px 10px; border-top: 1px solid var(--edge); font-size: 1.15rem; font-weight: 500 }
 
-ol { display: grid; grid-template-columns: repeat(auto-fill, minmax(min(130px, 28%), 1fr)); gap: 8px; margin: 0; padding: 0; list-style: none }
+ol { display: grid; grid-template-columns: repeat(auto-fill, minmax(clamp(6em, 28%, 130px), 1fr)); gap: 8px; margin: 0; padding: 0; list-style: none }
 
 .tile {
   display: grid;

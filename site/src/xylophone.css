@@ -1,4 +1,5 @@
-.xylophone { display: block; width: 100%; overflow: visible }
+/* At 300 px each bar's reach is 24 px, so on a narrow phone it spreads into the card's padding. */
+.xylophone { display: block; justify-self: center; width: max(100%, 300px); overflow: visible }
 
 .stem { stroke: #453225; stroke-width: 9; stroke-linecap: round }
 
@@ -6,6 +7,7 @@
 .key rect { fill: #a9784c; transition: fill 0.45s ease-out }
 .key.low rect { fill: var(--gold) }
 .key.is-struck rect { fill: white; transition: none }
+.reach { fill: transparent }
 .key:focus-visible rect { stroke: white; stroke-width: 3 }
 .key text { fill: var(--night); font-size: 13px }
 .binding { stroke: var(--cream); stroke-width: 3.5 }

@@ -34,6 +34,10 @@ view Key(bar: Bar) {
     on.keydown.enter.prevent={if not event.repeat { playback.strike(bar) }}
     on.keydown.space.prevent={if not event.repeat { playback.strike(bar) }}
   >
+    <path
+      class="reach"
+      d="M {-bar_spacing / 2.0} {-length / 2.0} h {bar_spacing} v {length} h {-bar_spacing} Z"
+    />
     <rect x="-14" y={-length / 2.0} width="28" height={length} rx="5"/>
     if bar == music.marked_bar {
       <path class="binding" d="M -14 -27 h 28 m 0 6 h -28 M -14 27 h 28 m 0 -6 h -28"/>
