@@ -92,3 +92,45 @@ test "whichever character of a code is changed, it has no song" {
     expect Address.handmade("{code[..at]}{other}{code[at + 1..]}").song() is none
   }
 }
+
+test "a bad number is a damaged link, which opens nothing, saves nothing and keeps its address" {
+  set_time_limit(120s)
+  address =
+    "/?puzzle={each("500.", "100000", "0", "-3", "two", "", "99999999999999999999", "5%ff&x=1")}"
+  tab = open_tab(address)
+  for _ in 0..2 {
+    expect tab.is_visible("This link is damaged") and tab.count(css("#wheel")) == 0
+    for key in "a a a a h ctrl+z".words() { tab.press(key) }
+    expect tab.address() == address and all_that_is_saved(tab).is_empty()
+    tab.reload()
+  }
+
+  tab.click("See the list of puzzles")
+  expect tab.count(css(".tile[aria-current=true]")) == 0
+  tab.click("Little Lamb")
+  expect heading(tab) == "No. 1 Little Lamb" and tab.address() == "/?puzzle=1"
+}
+
+test "a damaged handmade link keeps its address too" {
+  tab = open_tab("/?handmade=AQ&EE")
+  expect tab.is_visible("This link is damaged") and tab.address() == "/?handmade=AQ&EE"
+}
+
+test "a good number opens its puzzle, whatever else the address has" {
+  (query, wanted) = each(
+    ("puzzle=99999", "No. 99999 Swallows by the Shore"),
+    ("puzzle=0500", "No. 500 Swallows on the Hill"),
+    ("puzzle=500&utm_source=x", "No. 500 Swallows on the Hill"),
+  )
+
+  expect heading(open_tab("/?{query}")) == wanted
+}
+
+test "an address that names no puzzle opens the first unsolved one" {
+  address = each("/", "/?utm_source=x")
+  tab = open_tab(address)
+  expect heading(tab) == "No. 1 Little Lamb"
+  solve_first_puzzle(tab)
+  tab.visit(address)
+  expect heading(tab) == "No. 2 Skipping Stones"
+}
