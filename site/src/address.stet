@@ -5,6 +5,21 @@ import ./songbook { Song }
 
 pub type Address = numbered(Number) | handmade(code: Text)
 
+// Reads what follows `handmade=` and `puzzle=`. Returns none if the address names no puzzle.
+pub fn Address.read(code: Str?, digits: Str?) -> Address? {
+  claim (result is none) == (code is none and digits is none)
+  claim if code is some(text) { result is some(:handmade(named)) and named == text }
+
+  // A numbered puzzle is opened by its own number, and by nothing else.
+  claim every number: Number {
+    (result == some(:numbered(number)))
+      == (code is none and digits is some(text) and text.bytes.parse_digits(10) == some(number))
+  }
+
+  if code is some(text) { return :handmade(text) }
+  :numbered(try Number.of(try digits?.to_int()))
+}
+
 // Returns none for a link that's damaged or forged.
 pub fn Address.song(self) -> Song? {
   match self {

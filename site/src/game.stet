@@ -74,8 +74,7 @@ pub fn medal(puzzle_number: Int) -> Medal? { @progress.value.medal(puzzle_number
 pub fn set_by_ear(is_on: Bool) { @by_ear.set(is_on) }
 
 fn address_asked_for() -> Address? {
-  if router.query("handmade") is some(code) { return :handmade(code) }
-  :numbered(try Number.of(try router.query("puzzle")?.to_int()))
+  Address.read(router.query("handmade"), router.query("puzzle"))
 }
 
 fn bookmark() -> Bookmark {
