@@ -3,7 +3,7 @@ import ./composer { Number }
 import ./recipe { Recipe }
 import ./songbook { Song }
 
-pub type Address = numbered(Number) | handmade(code: Text)
+pub type Address = numbered(Number) | handmade(code: Text) | misnumbered(text: Text)
 
 // Reads what follows `handmade=` and `puzzle=`. Returns none if the address names no puzzle.
 pub fn Address.read(code: Str?, digits: Str?) -> Address? {
@@ -17,7 +17,9 @@ pub fn Address.read(code: Str?, digits: Str?) -> Address? {
   }
 
   if code is some(text) { return :handmade(text) }
-  :numbered(try Number.of(try digits?.to_int()))
+  written = try digits
+  parsed = written.bytes.parse_digits(10) else return :misnumbered(written)
+  :numbered(Number.of(parsed) else return :misnumbered(written))
 }
 
 // Returns none for a link that's damaged or forged.
@@ -32,6 +34,7 @@ pub fn Address.song(self) -> Song? {
         puzzle: try written.puzzle(),
       }
     }
+    :misnumbered(_) => none
   }
 }
 
@@ -39,5 +42,6 @@ pub fn Address.query(self) -> Href {
   match self {
     :numbered(number) => "?puzzle={number}"
     :handmade(code) => "?handmade={code}"
+    :misnumbered(text) => "?puzzle={text}"
   }
 }

@@ -66,7 +66,7 @@ view Board() {
       <h2>
         match game.address {
           :numbered(number) => { <small>"No. {number}"</small>" {game.song.title}" }
-          :handmade(_) => <bdi>{game.song.title}</bdi>
+          else => <bdi>{game.song.title}</bdi>
         }
       </h2>
       if game.missed_par is some(asked) {

@@ -81,6 +81,7 @@ fn bookmark() -> Bookmark {
   match @address {
     :numbered(number) => @bookmarks.value.get(number) else Bookmark {}
     :handmade(code) => @handmade.value.record(code).bookmark
+    :misnumbered(_) => Bookmark {}
   }
 }
 
@@ -96,6 +97,7 @@ fn change_bookmark(change: pure fn(edit Bookmark)) {
       change(edit place)
       it.mark(code, place)
     })
+    :misnumbered(_) => panic("a damaged link can't be played")
   }
 }
 
@@ -126,7 +128,7 @@ pub fn restore_own(code: Str) { @handmade.change(it => it.restore(code)) }
 task keep_address {
   restart on @address
 
-  router.replace(@address.query())
+  if not @is_damaged { router.replace(@address.query()) }
 }
 
 // Entries in the history that once differed only by a # share one page.
@@ -150,7 +152,7 @@ task reopen_on_waking {
 pub fn open_next() {
   open(:numbered(match @address {
     :numbered(number) => Number.of(number + 1) else 1
-    :handmade(_) => @progress.value.first_unsolved()
+    :handmade(_) | :misnumbered(_) => @progress.value.first_unsolved()
   }))
 }
 
@@ -207,6 +209,7 @@ fn record_win() {
   match @address {
     :numbered(number) => @progress.change(it => it.award(number, earned))
     :handmade(code) => @handmade.change(it => it.award(code, earned))
+    :misnumbered(_) => panic("a damaged link can't be played")
   }
 }
 
