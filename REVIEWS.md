@@ -1,5 +1,8 @@
 # Reviews
 
+The four bugs below have been fixed, as have the first review's points 2 and 4. The owner wants no
+change for the other points.
+
 ## 2027-01-09, of e098e99
 
 One bug was found. Everything below was seen in the built page, in Chromium.
