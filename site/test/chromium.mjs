@@ -97,8 +97,6 @@ async function openTab(send, address, prepare) {
       if (Date.now() > deadline) throw new Error("the page was never drawn")
       await new Promise(resolve => setTimeout(resolve, 50))
     }
-
-    await run(() => new Promise(resolve => requestAnimationFrame(() => setTimeout(resolve))))
   }
 
   const visit = query => leave("Page.navigate", { url: new URL(query, address).href })
@@ -108,6 +106,7 @@ async function openTab(send, address, prepare) {
   async function go(steps) {
     const { entries, currentIndex } = await send("Page.getNavigationHistory", {}, sessionId)
     await leave("Page.navigateToHistoryEntry", { entryId: entries[currentIndex + steps].id })
+    await run(() => new Promise(resolve => requestAnimationFrame(() => setTimeout(resolve))))
   }
 
   await visit(address)
