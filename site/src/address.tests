@@ -1,18 +1,17 @@
 import test_tabs { css, open_blank_tab, open_tab, wait }
 import ./helpers {
-  SilentSpeaker, all_that_is_saved, follow_hint, heading, lamb, lamb_recipe, link_to, make_move,
-  moves_line, prompt, saved_wins, solve_first_puzzle, tune_to_find, win_handmade,
+  SilentSpeaker, all_that_is_saved, follow_hint, heading, make_move, moves_line, prompt, saved_wins,
+  solve_first_puzzle, tune_to_find, win_handmade,
 }
+import ./samples { awkward_title, lamb, lamb_recipe, link_to }
 import ./speaker { Speaker }
 
 with test_tabs, Speaker = SilentSpeaker {}
 
-const title = "Für Aiko & 友 #1 <b>?"
-
 test "a link opens its puzzle, with its title and no number, and saves nothing" {
-  link = link_to(lamb_recipe(title, 4))
+  link = link_to(lamb_recipe(awkward_title, 4))
   tab = open_tab(link)
-  expect heading(tab) == title and tune_to_find(tab) == lamb and tab.address() == link
+  expect heading(tab) == awkward_title and tune_to_find(tab) == lamb and tab.address() == link
   expect moves_line(tab) == "0 moves · par 4" and all_that_is_saved(tab).is_empty()
   win_handmade(tab)
   expect prompt(tab) == "There it is. Found in 4 moves, the fewest possible."
@@ -59,7 +58,7 @@ test "after a handmade puzzle, the next is the first numbered one that's unsolve
 }
 
 test "a link that's damaged or forged says so, offers the list, and changes nothing that's saved" {
-  honest = lamb_recipe(title, 4)
+  honest = lamb_recipe(awkward_title, 4)
   link = link_to(honest)
   tab = open_tab("/")
   solve_first_puzzle(tab)
@@ -85,8 +84,8 @@ test "a link that's damaged or forged says so, offers the list, and changes noth
 }
 
 test "whichever character of a code is changed, it has no song" {
-  code = lamb_recipe(title, 4).code()
-  expect Address.handmade(code).song()?.title == title
+  code = lamb_recipe(awkward_title, 4).code()
+  expect Address.handmade(code).song()?.title == awkward_title
   for at in 0..code.size {
     other = if code[at] == 'a' { "A" } else { "a" }
     expect Address.handmade("{code[..at]}{other}{code[at + 1..]}").song() is none

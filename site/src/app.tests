@@ -1,10 +1,10 @@
 import test_tabs { BrowserTab, css, open_blank_tab, open_tab, wait }
 import ./helpers {
-  SilentSpeaker, dots, lamb_recipe, link_to, low_notes, moves_line, notes_of, open_editor,
-  solve_first_puzzle,
+  SilentSpeaker, dots, low_notes, moves_line, notes_of, open_editor, solve_first_puzzle,
 }
 import ./hider
 import ./music
+import ./samples { lamb_recipe, link_to }
 
 with test_tabs, Speaker = SilentSpeaker {}
 

@@ -1,5 +1,6 @@
 import codec
 import sha256
+import ./samples { route_of }
 
 test "the first twelve numbers are the songbook's" {
   expect song(1).title == "Little Lamb" and song(12).title == "The King’s Xylophone"
@@ -17,7 +18,7 @@ test "a number's title can be had without composing its song" {
 test "a composed puzzle begins unsolved, and takes from three to five moves" (offset: u16) {
   set_time_limit(120s)
   composed = song(13 + Int(offset)).puzzle
-  route = solver.shortest_route(composed.start, composed.tune) else panic("there's no route")
+  route = route_of(composed.start, composed.tune)
   expect not music.produces(composed.start.strokes(), composed.tune)
   expect music.produces(composed.start.after(route).strokes(), composed.tune)
   expect 3 <= route.size <= 5

@@ -1,5 +1,6 @@
 import test_tabs { open_blank_tab, open_tab }
-import ./helpers { SilentSpeaker, heading, lamb_recipe, link_to, make_move, moves_line }
+import ./helpers { SilentSpeaker, heading, make_move, moves_line }
+import ./samples { lamb_recipe, link_to }
 import ./speaker { Speaker }
 
 with test_tabs, Speaker = SilentSpeaker {}

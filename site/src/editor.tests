@@ -1,8 +1,9 @@
 import test_tabs { BrowserTab, css, open_blank_tab, open_tab, role, wait }
 import ./helpers {
-  SilentSpeaker, all_that_is_saved, drafted, follow_hint, handmade_tiles, heading, hide_as, lamb,
+  SilentSpeaker, all_that_is_saved, drafted, follow_hint, handmade_tiles, heading, hide_as,
   moves_line, note_at, open_editor, prompt, rings_shown, tune_to_find, win_handmade, write_tune,
 }
+import ./samples { awkward_title, lamb }
 import ./speaker { Speaker }
 
 with test_tabs, Speaker = SilentSpeaker {}
@@ -122,14 +123,12 @@ fn ring_sizes(tab: BrowserTab) -> (Int, Int) {
   (tab.count(css(".fragment.outer")), tab.count(css(".fragment.inner")))
 }
 
-const title = "Für Aiko & 友 #1 <b>?"
-
 test "a hidden tune opens unsolved with its title and par, and the hints lead to it" {
   set_time_limit(2m)
   tab = tab_with_draft(lamb)
   par = each(1..=4)
-  hide_as(tab, title, par)
-  expect heading(tab) == title and tune_to_find(tab) == lamb and ring_sizes(tab) == (4, 4)
+  hide_as(tab, awkward_title, par)
+  expect heading(tab) == awkward_title and tune_to_find(tab) == lamb and ring_sizes(tab) == (4, 4)
   expect moves_line(tab) == "0 moves · par {par}" and not tab.is_visible("There it is.")
   expect tab.is_visible("Stop the tune") and tab.count(css("dialog, .notice")) == 0
   for _ in 0..par { follow_hint(tab) }
@@ -137,31 +136,36 @@ test "a hidden tune opens unsolved with its title and par, and the hints lead to
 
   // The draft is still there, and typing its title made no move on the puzzle that was open.
   open_editor(tab)
-  expect drafted(tab) == lamb and tab.value("Title") == title and choices(tab) == ["24", "{par}"]
+  expect drafted(tab) == lamb
+    and tab.value("Title") == awkward_title
+    and choices(tab) == ["24", "{par}"]
   expect tab.stored(:local, "third-melody.bookmarks") is none
 }
 
 test "a friend gets the puzzle as it was hidden, and it's listed there only while it's played" {
   set_time_limit(2m)
   maker = tab_with_draft(lamb)
-  hide_as(maker, title, 4)
+  hide_as(maker, awkward_title, 4)
   start = rings_shown(maker)
   maker.click("Turn the inner ring clockwise")
   maker.click("Copy link")
   expect rings_shown(maker) != start and (maker.copied() else "").ends_with(maker.address())
 
   friend = open_tab(maker.address(), browser: "friend")
-  expect heading(friend) == title and tune_to_find(friend) == lamb and rings_shown(friend) == start
+  expect heading(friend) == awkward_title
+    and tune_to_find(friend) == lamb
+    and rings_shown(friend) == start
   expect moves_line(friend) == "0 moves · par 4" and handmade_tiles(friend).is_empty()
   friend.click("Turn the inner ring clockwise")
   friend.reload()
   expect moves_line(friend) == "1 move · par 4"
   for tab in [maker, friend] {
-    expect handmade_tiles(tab) == ["{title} par 4 unfinished"]
+    expect handmade_tiles(tab) == ["{awkward_title} par 4 unfinished"]
     tab.click("Start over")
   }
 
-  expect handmade_tiles(friend).is_empty() and handmade_tiles(maker) == ["{title} par 4 yours"]
+  expect handmade_tiles(friend).is_empty()
+    and handmade_tiles(maker) == ["{awkward_title} par 4 yours"]
 }
 
 test "a shortened loop is hidden without the notes past its end, and a blank title is Untitled" {

@@ -1,15 +1,16 @@
 import test_tabs { BrowserTab, open_blank_tab, open_tab }
 import ./helpers {
-  SilentSpeaker, handmade_tiles, heading, lamb_recipe, link_to, make_move, moves_line, notes_of,
-  saved_wins, solve_first_puzzle,
+  SilentSpeaker, handmade_tiles, heading, make_move, moves_line, notes_of, saved_wins,
+  solve_first_puzzle,
 }
+import ./samples { lamb_recipe, link_to, route_of }
 import ./speaker { Speaker }
 
 with test_tabs, Speaker = SilentSpeaker {}
 
 fn shortest_route_of(chosen: Number) -> List<Move> {
   given = composer.song(chosen).puzzle
-  solver.shortest_route(given.start, given.tune) else panic("there's no route")
+  route_of(given.start, given.tune)
 }
 
 test "a win in par is saved with a star, whether its puzzle is written or composed" {

@@ -1,5 +1,6 @@
 import ./geometry { polar }
 import ./music { Player }
+import ./samples { middle_of }
 
 // Each ring has four fragments of three notes, so a step is 30 degrees. The first outer fragment
 // runs from -15 to 75 degrees, and the first inner one from 0 to 90.
@@ -49,11 +50,6 @@ table Shape      | pulses: Size | fragment_size: Size {
 
 fn Shape.rings(self, inner_turn: Int) -> Rings {
   Rings.cut(List.filled(@pulses, 1), @fragment_size).after([:turn(:inner, inner_turn)])
-}
-
-fn middle_of(rings: Rings, seat: Size) -> Point {
-  pose = geometry.pose_of(rings, seat)
-  polar(pose.angle, pose.radius)
 }
 
 fn move_along(rings: Rings, seat: Size, path: [Point]) -> Move? {

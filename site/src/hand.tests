@@ -5,7 +5,7 @@ import ./helpers {
   SilentSpeaker, fragment_in, low_notes, make_move, moves_line, notes_of, prompt, rings_shown,
   saved_wins,
 }
-import ./rings { Rings }
+import ./samples { middle_of }
 import ./speaker { Speaker }
 
 with test_tabs, Speaker = SilentSpeaker {}
@@ -54,11 +54,6 @@ test "a fragment that's carried to the other ring is traded" {
   expect notes_of(tab, "Outer fragment 1") == "9 4 11"
   expect notes_of(tab, "Inner fragment 1") == "5 11 10"
   expect moves_line(tab) == "1 move · par 1" and tab.is_disabled("Reverse")
-}
-
-fn middle_of(rings: Rings, seat: Size) -> Point {
-  pose = geometry.pose_of(rings, seat)
-  polar(pose.angle, pose.radius)
 }
 
 // The mouse goes in eight moves, as a test's finger does.

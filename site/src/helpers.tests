@@ -1,10 +1,9 @@
 import test_tabs { BrowserTab, css, wait }
-import ./hider
 import ./music
-import ./recipe { Par, Recipe }
+import ./recipe { Recipe }
 import ./rings { Move }
+import ./samples { route_of }
 import ./score { Tone }
-import ./solver
 import ./speaker { Speaker }
 
 // The bars of one fragment, in the order that they're played.
@@ -115,19 +114,10 @@ pub fn follow_hint(tab: BrowserTab) {
   }
 }
 
-pub const lamb = "5..4..3..4..5..5..5....."
-
-pub fn lamb_recipe(title: Str, par: Par) -> Recipe {
-  hider.hide(title, music.read_tune(lamb), par, 1) catch _ { panic("Lamb can be hidden") }
-}
-
-pub fn link_to(recipe: Recipe) -> Text { "/?handmade={recipe.code()}" }
-
 // Solves the handmade puzzle that's open, from its start, in par and with no hint.
 pub fn win_handmade(tab: BrowserTab) {
   recipe = Recipe.from_code(tab.address().replace("/?handmade=", "")) else panic("it has no code")
-  route = solver.shortest_route(recipe.start(), recipe.tune) else panic("there's no route")
-  for move in route { make_move(tab, move) }
+  for move in route_of(recipe.start(), recipe.tune) { make_move(tab, move) }
 }
 
 // The tune to find, with a dot for each rest.

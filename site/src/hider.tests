@@ -1,4 +1,4 @@
-const lamb = "5..4..3..4..5..5..5....."
+import ./samples { lamb }
 
 fn hidden(notes: Str, par: Par, seed: Int = 0) -> Recipe {
   hide("Title", music.read_tune(notes), par, seed)

@@ -1,9 +1,9 @@
 import test_tabs { BrowserTab, css, open_blank_tab, open_tab, wait }
 import ./helpers {
-  SilentSpeaker, drafted, follow_hint, handmade_tiles, heading, hide_as, lamb, lamb_recipe, link_to,
-  low_notes, make_move, moves_line, notes_of, open_editor, rings_shown, solve_first_puzzle,
-  win_handmade, write_tune,
+  SilentSpeaker, drafted, follow_hint, handmade_tiles, heading, hide_as, low_notes, make_move,
+  moves_line, notes_of, open_editor, rings_shown, solve_first_puzzle, win_handmade, write_tune,
 }
+import ./samples { lamb, lamb_recipe, link_to }
 import ./speaker { Speaker }
 
 with test_tabs, Speaker = SilentSpeaker {}

@@ -1,4 +1,4 @@
-const lamb = "5..4..3..4..5..5..5....."
+import ./samples { lamb }
 
 // Fills the rests with 9s, and turns the inner ring.
 fn recipe_of(notes: Str, turn: u8 = 4, par: Par = 1, title: Str = "Lamb") -> Recipe {

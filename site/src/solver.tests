@@ -1,11 +1,8 @@
 import random
 import ./composer
 import ./music { Tune }
+import ./samples { route_of }
 import ./songbook
-
-fn route_of(rings: Rings, tune: [Bar?]) -> List<Move> {
-  shortest_route(rings, tune) else panic("there's no route")
-}
 
 fn every_move(rings: Rings) -> List<Move> {
   var moves = List<Move>()

@@ -1,8 +1,9 @@
 // Plays puzzle 2 in two tabs at once, and compares what's kept with a plain model.
 import test_tabs { BrowserTab, open_tab }
 import ./composer
-import ./helpers { SilentSpeaker, fragment_in, link_to, make_move, moves_line, notes_of, prompt }
+import ./helpers { SilentSpeaker, fragment_in, make_move, moves_line, notes_of, prompt }
 import ./recipe { Recipe }
+import ./samples { link_to }
 import ./speaker { Speaker }
 
 with test_tabs, Speaker = SilentSpeaker {}

@@ -1,0 +1,28 @@
+// Tunes, puzzles and answers that several files' tests use. None of this needs a page.
+import ./geometry { Point, polar }
+import ./hider
+import ./music { Bar }
+import ./recipe { Par, Recipe }
+import ./rings { Move, Rings }
+import ./solver
+
+pub const lamb = "5..4..3..4..5..5..5....."
+
+// Its characters mean something in an address or in HTML, or take several bytes.
+pub const awkward_title = "Für Aiko & 友 #1 <b>?"
+
+pub fn lamb_recipe(title: Str, par: Par) -> Recipe {
+  hider.hide(title, music.read_tune(lamb), par, 1) catch _ { panic("Lamb can be hidden") }
+}
+
+pub fn link_to(recipe: Recipe) -> Text { "/?handmade={recipe.code()}" }
+
+pub fn route_of(rings: Rings, tune: [Bar?]) -> List<Move> {
+  solver.shortest_route(rings, tune) else panic("there's no route")
+}
+
+// Where a hand takes hold of the fragment in a seat.
+pub fn middle_of(rings: Rings, seat: Size) -> Point {
+  pose = geometry.pose_of(rings, seat)
+  polar(pose.angle, pose.radius)
+}
