@@ -1,8 +1,9 @@
 import test_tabs { css, open_blank_tab, open_tab, wait }
 import ./helpers {
-  SilentSpeaker, all_that_is_saved, follow_hint, heading, make_move, moves_line, prompt, saved_wins,
+  all_that_is_saved, follow_hint, heading, make_move, moves_line, prompt, saved_wins,
   solve_first_puzzle, tune_to_find, win_handmade,
 }
+import ./listening { SilentSpeaker, tone_count }
 import ./samples { awkward_title, lamb, lamb_recipe, link_to }
 import ./speaker { Speaker }
 
@@ -72,12 +73,12 @@ test "a link that's damaged or forged says so, offers the list, and changes noth
     expect tab.is_visible("This link is damaged") and tab.count(css("#wheel")) == 0
   }
 
-  tones = Speaker.play.calls.size
+  tones = tone_count()
   for key in "a a a a h p t".words() { tab.press(key) }
   wait(1s)
   tab.reload()
   tab.click("See the list of puzzles")
-  expect all_that_is_saved(tab) == saved and Speaker.play.calls.size == tones
+  expect all_that_is_saved(tab) == saved and tone_count() == tones
   expect tab.count(css(".tile[aria-current=true]")) == 0
   tab.click("The Ferry")
   expect heading(tab) == "No. 3 The Ferry" and tab.address() == "/?puzzle=3"

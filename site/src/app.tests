@@ -1,8 +1,7 @@
 import test_tabs { BrowserTab, css, open_blank_tab, open_tab, wait }
-import ./helpers {
-  SilentSpeaker, dots, low_notes, moves_line, notes_of, open_editor, solve_first_puzzle,
-}
+import ./helpers { dots, low_notes, moves_line, notes_of, open_editor, solve_first_puzzle }
 import ./hider
+import ./listening { SilentSpeaker }
 import ./music
 import ./samples { lamb_recipe, link_to }
 

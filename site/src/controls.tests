@@ -1,8 +1,8 @@
 import test_tabs { css, open_tab, wait }
 import ./helpers {
-  SilentSpeaker, follow_hint, low_notes, make_move, moves_line, notes_of, prompt,
-  solve_first_puzzle,
+  follow_hint, low_notes, make_move, moves_line, notes_of, prompt, solve_first_puzzle,
 }
+import ./listening { SilentSpeaker }
 import ./speaker { Speaker }
 
 with test_tabs, Speaker = SilentSpeaker {}

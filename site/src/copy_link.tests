@@ -1,5 +1,6 @@
 import test_tabs { open_blank_tab, open_tab }
-import ./helpers { SilentSpeaker, heading, make_move, moves_line }
+import ./helpers { heading, make_move, moves_line }
+import ./listening { SilentSpeaker }
 import ./samples { lamb_recipe, link_to }
 import ./speaker { Speaker }
 

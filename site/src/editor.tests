@@ -1,8 +1,9 @@
 import test_tabs { BrowserTab, css, open_blank_tab, open_tab, role, wait }
 import ./helpers {
-  SilentSpeaker, all_that_is_saved, drafted, follow_hint, handmade_tiles, heading, hide_as,
-  moves_line, note_at, open_editor, prompt, rings_shown, tune_to_find, win_handmade, write_tune,
+  all_that_is_saved, drafted, follow_hint, handmade_tiles, heading, hide_as, moves_line, note_at,
+  open_editor, prompt, rings_shown, tune_to_find, win_handmade, write_tune,
 }
+import ./listening { SilentSpeaker, bars_played, times_played, tone_count }
 import ./samples { awkward_title, lamb }
 import ./speaker { Speaker }
 
@@ -18,12 +19,12 @@ test "the editor stops the music, and opens with an empty loop of 24 pulses at p
   tab.click(each("Play the rings", "Hear the tune"))
   wait(1s)
   open_editor(tab)
-  played = Speaker.play.calls.size
+  played = tone_count()
   expect drafted(tab) == ".".repeat(24) and choices(tab) == ["24", "3"]
   wait(10s)
   tab.click("Close")
   wait(1s)
-  expect played > 0 and Speaker.play.calls.size == played
+  expect played > 0 and tone_count() == played
 }
 
 test "the whole draft survives closing and reloading, with the notes past a shortened end" {
@@ -87,9 +88,11 @@ test "the draft plays round and round in its own rhythm, until it's stopped or t
   wait(7s)
   tab.click(each("Stop the draft", "Close"))
   wait(5s)
-  calls = Speaker.play.calls[3..]
-  expect calls.map(call => "{call.args.tone.bar}").join("") == "214".repeat(4)
-  expect calls[..4].map(call => (call.args.at - calls[0].args.at) / 115_000) == [0, 3, 5, 18]
+
+  // The first three tones were heard as the notes were placed.
+  expect bars_played(from: 3).map(bar => "{bar}").join("") == "214".repeat(4)
+  times = times_played(from: 3)
+  expect times[..4].map(time => (time - times[0]) / 115_000) == [0, 3, 5, 18]
   expect tab.count(css(".is-sounding")) == 0
 }
 
@@ -109,7 +112,7 @@ test "the draft's cursor waits for the speakers, and marks nothing of the puzzle
   tab.click(note_at(5, 1))
   tab.click("18 pulses")
   wait(115ms * 18)
-  expect Speaker.play.calls.map(call => Int(call.args.tone.bar)) == [1, 1]
+  expect bars_played() == [1, 1]
 }
 
 fn tab_with_draft(notes: Str) -> BrowserTab {

@@ -1,8 +1,8 @@
 import test_tabs { BrowserTab, open_blank_tab, open_tab }
 import ./helpers {
-  SilentSpeaker, handmade_tiles, heading, make_move, moves_line, notes_of, saved_wins,
-  solve_first_puzzle,
+  handmade_tiles, heading, make_move, moves_line, notes_of, saved_wins, solve_first_puzzle,
 }
+import ./listening { SilentSpeaker }
 import ./samples { lamb_recipe, link_to, route_of }
 import ./speaker { Speaker }
 

@@ -2,9 +2,9 @@ import test_tabs { BrowserTab, css, open_blank_tab, open_tab, wait }
 import ./composer
 import ./geometry { Point, polar }
 import ./helpers {
-  SilentSpeaker, fragment_in, low_notes, make_move, moves_line, notes_of, prompt, rings_shown,
-  saved_wins,
+  fragment_in, low_notes, make_move, moves_line, notes_of, prompt, rings_shown, saved_wins,
 }
+import ./listening { SilentSpeaker, bars_played, tone_count }
 import ./samples { middle_of }
 import ./speaker { Speaker }
 
@@ -40,9 +40,9 @@ test "a dragged ring is heard as it turns, and wins only when it's let go" {
 test "the speaker is given the ring as it's held, before it's let go" {
   tab = open_tab("/")
   drag_through(tab, winning_turn)
-  before = Speaker.play.calls.size
+  before = tone_count()
   wait(24 * 115ms)
-  played = Speaker.play.calls[before..].map(call => call.args.tone.bar)
+  played = bars_played(from: before)
   heard = played.map(bar => if bar < 6 { "{bar}" } else { "." }).join("")
   expect heard.size == 24 and heard.repeat(2).contains("5..4..3..4..5..5..5.....")
 }

@@ -3,8 +3,6 @@ import ./music
 import ./recipe { Recipe }
 import ./rings { Move }
 import ./samples { route_of }
-import ./score { Tone }
-import ./speaker { Speaker }
 
 // The bars of one fragment, in the order that they're played.
 pub fn notes_of(tab: BrowserTab, fragment: Str) -> Text {
@@ -79,16 +77,6 @@ pub fn make_move(tab: BrowserTab, move: Move) {
 
 // The wins, as the browser has them.
 pub fn saved_wins(tab: BrowserTab) -> Text? { tab.stored(:local, "third-melody.progress") }
-
-pub data SilentSpeaker { delay: Duration = 0ms }
-
-pub SilentSpeaker is Speaker {
-  fn wake(self) {}
-
-  fn play(self, _tone: Tone, _at: Int) -> Bool { true }
-
-  fn is_on_its_way(self, at: Int, now: Int) -> Bool { now < at + 1000 * @delay.ms() }
-}
 
 pub fn heading(tab: BrowserTab) -> Text { tab.texts(css(".intro h2")).join("") }
 

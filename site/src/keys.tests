@@ -1,5 +1,6 @@
 import test_tabs { css, open_tab }
-import ./helpers { SilentSpeaker, low_notes, moves_line, prompt }
+import ./helpers { low_notes, moves_line, prompt }
+import ./listening { SilentSpeaker }
 import ./speaker { Speaker }
 
 with test_tabs, Speaker = SilentSpeaker {}

@@ -1,10 +1,9 @@
 import test_tabs { css, open_blank_tab, open_tab }
-import ./helpers { SilentSpeaker, drafted, moves_line, note_at, open_editor }
+import ./helpers { drafted, moves_line, note_at, open_editor }
+import ./listening { SilentSpeaker, bars_played }
 import ./speaker { Speaker }
 
 with test_tabs, Speaker = SilentSpeaker {}
-
-fn bars_played() -> List<Int> { Speaker.play.calls.map(call => Int(call.args.tone.bar)) }
 
 test "placing a note sounds it, another bar takes its place, and a second press clears it" {
   tab = open_tab("/")

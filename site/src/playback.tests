@@ -1,21 +1,18 @@
 import test_tabs { BrowserTab, css, open_tab, role, wait }
-import ./helpers { SilentSpeaker, make_move, solve_first_puzzle }
+import ./helpers { make_move, solve_first_puzzle }
+import ./listening { SilentSpeaker, times_played, tone_count, tones_played }
 import ./rings { Move }
 
 with test_tabs, Speaker = SilentSpeaker {}
 
-fn tone_count() -> Size { Speaker.play.calls.size }
-
-fn tones(from: Size, count: Size) -> List<Tone> {
-  Speaker.play.calls[from..from + count].map(call => call.args.tone)
-}
+fn tones(from: Size, count: Size) -> List<Tone> { tones_played(from: from)[..count] }
 
 fn bars(from: Size, count: Size) -> Text { tones(from, count).map(tone => "{tone.bar}").join(" ") }
 
 // The milliseconds from each tone to the next.
 fn gaps(from: Size, count: Size) -> List<Int> {
-  times = Speaker.play.calls.map(call => call.args.at)
-  List.filled_by(count, i => (times[from + i + 1] - times[from + i]) / 1000)
+  times = times_played(from: from)
+  List.filled_by(count, i => (times[i + 1] - times[i]) / 1000)
 }
 
 const first_loop = "5 11 11 9 10 9 3 11 11 9 10 4 5 11 11 9 10 4 5 11 11 9 10 5"
@@ -135,7 +132,7 @@ test "a win brings in both players at full speed, and a third for two loops" {
   solve_first_puzzle(tab)
   expect tab.has_text(css(".tally"), "A third player")
   wait(15s)
-  doubled = tones(0, tone_count()).filter(tone => tone.octaves_up == 2)
+  doubled = tones_played().filter(tone => tone.octaves_up == 2)
   expect doubled.map(tone => Int(tone.bar)).sorted() == [3, 3, 4, 4, 4, 4, 5, 5, 5, 5, 5, 5, 5, 5]
   expect gaps(tone_count() - 25, 24).all(gap => gap == 115)
   expect not tab.has_text(css(".tally"), "A third player")
@@ -178,7 +175,7 @@ test "a long loop is played whole, and the third player leaves out the marked ba
   before = tone_count()
   tab.click("Play the rings")
   wait(32 * 115ms - 10ms)
-  played = tones(before, tone_count() - before)
+  played = tones_played(from: before)
   expect played.filter(it => it.octaves_up == 0).map(it => "{it.bar}").join(" ") == herons_walk
   expect played.filter(it => it.octaves_up == 2).map(it => "{it.bar}").join("") == "1235432321"
 }

@@ -1,6 +1,7 @@
 // Tries each way of pressing after each other way, since one may leave something behind.
 import test_tabs { BrowserTab, css, open_blank_tab, open_tab, wait }
-import ./helpers { SilentSpeaker, moves_line }
+import ./helpers { moves_line }
+import ./listening { SilentSpeaker, bars_played, tone_count }
 import ./speaker { Speaker }
 
 with test_tabs, Speaker = SilentSpeaker {}
@@ -63,9 +64,9 @@ test "every press of a bar strikes it once" {
   tab = open_touch_tab()
   first = each(Way.all)
   for way in Way.all.flat_map(second => [first, second]) {
-    before = Speaker.play.calls.size
+    before = tone_count()
     press(tab, bar, way)
-    expect (way, Speaker.play.calls[before..].map(call => Int(call.args.tone.bar))) == (way, [3])
+    expect (way, bars_played(from: before)) == (way, [3])
   }
 }
 

@@ -1,8 +1,9 @@
 import test_tabs { BrowserTab, css, open_blank_tab, open_tab, wait }
 import ./helpers {
-  SilentSpeaker, drafted, follow_hint, handmade_tiles, heading, hide_as, low_notes, make_move,
-  moves_line, notes_of, open_editor, rings_shown, solve_first_puzzle, win_handmade, write_tune,
+  drafted, follow_hint, handmade_tiles, heading, hide_as, low_notes, make_move, moves_line,
+  notes_of, open_editor, rings_shown, solve_first_puzzle, win_handmade, write_tune,
 }
+import ./listening { SilentSpeaker, bars_played, tone_count }
 import ./samples { lamb, lamb_recipe, link_to }
 import ./speaker { Speaker }
 
@@ -14,10 +15,10 @@ test "the next puzzle starts afresh, and plays its tune" {
   solve_first_puzzle(tab)
   tab.press_in("Outer fragment 4", "enter")
   wait(2500ms)
-  before = Speaker.play.calls.size
+  before = tone_count()
   tab.click("Next puzzle")
   wait(1s)
-  expect Speaker.play.calls[before..].map(call => Int(call.args.tone.bar)) == [3, 4, 5, 4, 3]
+  expect bars_played(from: before) == [3, 4, 5, 4, 3]
   expect heading(tab) == "No. 2 Skipping Stones" and tab.address() == "/?puzzle=2"
   expect moves_line(tab) == "0 moves · par 1" and tab.count(css(".fragment")) == 6
   expect tab.is_disabled("Undo") and tab.is_disabled("Reverse")
@@ -122,20 +123,20 @@ test "a puzzle that's chosen during another's tune plays its own from the top" {
   tab.click("Hear the tune")
   wait(1s)
   tab.click("Puzzles")
-  before = Speaker.play.calls.size
+  before = tone_count()
   tab.click("Westminster")
   wait(1200ms)
-  expect Speaker.play.calls[before..].map(call => Int(call.args.tone.bar)) == [5, 3, 4, 1]
+  expect bars_played(from: before) == [5, 3, 4, 1]
 }
 
 test "someone who has paused isn't startled by the next puzzle" {
   tab = open_tab("/")
   for _ in 0..2 { tab.press("p") }
-  before = Speaker.play.calls.size
+  before = tone_count()
   solve_first_puzzle(tab)
   tab.click("Next puzzle")
   wait(1s)
-  expect Speaker.play.calls.size == before
+  expect tone_count() == before
 }
 
 fn composed_tiles(tab: BrowserTab) -> List<Text> { tab.texts(css(".composed .tile")) }

@@ -1,7 +1,8 @@
 // Plays puzzle 2 in two tabs at once, and compares what's kept with a plain model.
 import test_tabs { BrowserTab, open_tab }
 import ./composer
-import ./helpers { SilentSpeaker, fragment_in, make_move, moves_line, notes_of, prompt }
+import ./helpers { fragment_in, make_move, moves_line, notes_of, prompt }
+import ./listening { SilentSpeaker }
 import ./recipe { Recipe }
 import ./samples { link_to }
 import ./speaker { Speaker }

@@ -1,8 +1,7 @@
 // Plays puzzle 2 on the page and on a plain model, which shares no code with the game.
 import test_tabs { BrowserTab, css, open_tab, wait }
-import ./helpers {
-  SilentSpeaker, dots, fragment_in, low_notes, make_move, moves_line, notes_of, saved_wins,
-}
+import ./helpers { dots, fragment_in, low_notes, make_move, moves_line, notes_of, saved_wins }
+import ./listening { SilentSpeaker, tone_count, tones_played }
 import ./rings { Move }
 import ./speaker { Speaker }
 
@@ -136,10 +135,10 @@ fn expect_shown(tab: BrowserTab, model: Model) {
 // Plays one loop from the top. A third player's notes, after a win, are left out.
 fn expect_played(tab: BrowserTab, model: Model) {
   if tab.is_visible("Pause the rings") { tab.click("Pause the rings") }
-  before = Speaker.play.calls.size
+  before = tone_count()
   tab.click("Play the rings")
   wait(18 * 115ms - 10ms)
-  tones = Speaker.play.calls[before..].map(call => call.args.tone)
+  tones = tones_played(from: before)
   expect tones.filter(tone => tone.octaves_up == 0).map(tone => Int(tone.bar)) == model.bars()
 }
 
