@@ -1,7 +1,7 @@
-import test_tabs { css, open_blank_tab, open_tab, wait }
+import test_tabs { css, open_tab, wait }
 import ./helpers {
-  all_that_is_saved, follow_hint, heading, make_move, moves_line, prompt, saved_wins,
-  solve_first_puzzle, tune_to_find, win_handmade,
+  all_that_is_saved, follow_hint, heading, make_move, moves_line, open_with_saved, prompt,
+  saved_wins, solve_first_puzzle, tune_to_find, win_handmade,
 }
 import ./listening { SilentSpeaker, tone_count }
 import ./samples { awkward_title, lamb, lamb_recipe, link_to }
@@ -50,9 +50,9 @@ test "two tabs keep each other's moves on handmade puzzles" {
 }
 
 test "after a handmade puzzle, the next is the first numbered one that's unsolved" {
-  tab = open_blank_tab()
-  tab.store(:local, "third-melody.progress", `{"medals":[[1,"found"],[3,"found"]]}`)
-  tab.visit(link_to(lamb_recipe("A", 1)))
+  tab = open_with_saved(link_to(lamb_recipe("A", 1)), [
+    ("progress", `{"medals":[[1,"found"],[3,"found"]]}`),
+  ])
   follow_hint(tab)
   tab.click("Next puzzle")
   expect heading(tab) == "No. 2 Skipping Stones" and tab.address() == "/?puzzle=2"

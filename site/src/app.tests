@@ -1,5 +1,7 @@
-import test_tabs { BrowserTab, css, open_blank_tab, open_tab, wait }
-import ./helpers { dots, low_notes, moves_line, notes_of, open_editor, solve_first_puzzle }
+import test_tabs { BrowserTab, css, open_tab, wait }
+import ./helpers {
+  Pointer, dots, low_notes, moves_line, notes_of, open_editor, open_for, solve_first_puzzle,
+}
 import ./hider
 import ./listening { SilentSpeaker }
 import ./music
@@ -77,11 +79,9 @@ fn expect_within(tab: BrowserTab, width: Int, targets: [Text]) {
 
 test "puzzle 12 and the dialogs fit a phone's touch screen, and a window of 320 px" {
   set_time_limit(120s)
-  (width, is_touch) = each((320, true), (360, true), (375, true), (390, true), (320, false))
-  tab = open_blank_tab()
-  if is_touch { tab.add_touch_screen() }
-  tab.resize(width, 700)
-  tab.visit("/?puzzle=12")
+  (width, pointer): (Int, Pointer) =
+    each((320, :finger), (360, :finger), (375, :finger), (390, :finger), (320, :mouse))
+  tab = open_for(pointer, "/?puzzle=12", width: width)
   expect_within(tab, width, ["Hint"])
   for key in "w s ".repeat(5).words() { tab.press(key) }
   expect moves_line(tab) == "10 moves · par 6"

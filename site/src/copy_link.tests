@@ -1,5 +1,5 @@
-import test_tabs { open_blank_tab, open_tab }
-import ./helpers { heading, make_move, moves_line }
+import test_tabs { open_tab }
+import ./helpers { heading, make_move, moves_line, open_with_saved }
 import ./listening { SilentSpeaker }
 import ./samples { lamb_recipe, link_to }
 import ./speaker { Speaker }
@@ -7,14 +7,10 @@ import ./speaker { Speaker }
 with test_tabs, Speaker = SilentSpeaker {}
 
 test "what was saved before there were links is kept, and a numbered puzzle's link is its number" {
-  tab = open_blank_tab()
-  tab.store(:local, "third-melody.progress", `{"medals":[[4,"perfect"]]}`)
-  tab.store(
-    :local,
-    "third-melody.bookmarks",
-    `[[500,{"moves":[{"turn":["inner",1]}],"was_helped":false}]]`,
-  )
-  tab.visit("/")
+  tab = open_with_saved("/", [
+    ("progress", `{"medals":[[4,"perfect"]]}`),
+    ("bookmarks", `[[500,{"moves":[{"turn":["inner",1]}],"was_helped":false}]]`),
+  ])
   tab.click("Puzzles")
   expect tab.is_visible("Westminster, found with a star")
   tab.click("No. 500, Swallows on the Hill, unfinished")

@@ -1,7 +1,7 @@
-import test_tabs { BrowserTab, css, open_blank_tab, open_tab, role, wait }
+import test_tabs { BrowserTab, css, open_tab, role, wait }
 import ./helpers {
-  all_that_is_saved, drafted, follow_hint, handmade_tiles, heading, hide_as, moves_line, note_at,
-  open_editor, prompt, rings_shown, tune_to_find, win_handmade, write_tune,
+  all_that_is_saved, drafted, follow_hint, heading, hide_as, moves_line, note_at, open_editor,
+  open_with_saved, peek_at_handmade, prompt, rings_shown, tune_to_find, win_handmade, write_tune,
 }
 import ./listening { SilentSpeaker, bars_played, times_played, tone_count }
 import ./samples { awkward_title, lamb }
@@ -68,14 +68,10 @@ test "two tabs write on one draft" {
 }
 
 test "a saved draft that's damaged gives an empty one" {
-  tab = open_blank_tab()
   high_notes = "\{\"notes\":[{"6,".repeat(31)}6]}"
-  tab.store(
-    :local,
-    "third-melody.draft",
-    each(`{"notes":[1]}`, `{"length":20}`, `{"par":7}`, high_notes),
-  )
-  tab.visit("/")
+  tab = open_with_saved("/", [
+    ("draft", each(`{"notes":[1]}`, `{"length":20}`, `{"par":7}`, high_notes)),
+  ])
   open_editor(tab)
   expect drafted(tab) == ".".repeat(24) and choices(tab) == ["24", "3"]
 }
@@ -158,17 +154,17 @@ test "a friend gets the puzzle as it was hidden, and it's listed there only whil
   expect heading(friend) == awkward_title
     and tune_to_find(friend) == lamb
     and rings_shown(friend) == start
-  expect moves_line(friend) == "0 moves · par 4" and handmade_tiles(friend).is_empty()
+  expect moves_line(friend) == "0 moves · par 4" and peek_at_handmade(friend).is_empty()
   friend.click("Turn the inner ring clockwise")
   friend.reload()
   expect moves_line(friend) == "1 move · par 4"
   for tab in [maker, friend] {
-    expect handmade_tiles(tab) == ["{awkward_title} par 4 unfinished"]
+    expect peek_at_handmade(tab) == ["{awkward_title} par 4 unfinished"]
     tab.click("Start over")
   }
 
-  expect handmade_tiles(friend).is_empty()
-    and handmade_tiles(maker) == ["{awkward_title} par 4 yours"]
+  expect peek_at_handmade(friend).is_empty()
+    and peek_at_handmade(maker) == ["{awkward_title} par 4 yours"]
 }
 
 test "a shortened loop is hidden without the notes past its end, and a blank title is Untitled" {
@@ -224,7 +220,7 @@ test "two puzzles with one tune and title each have their own tile and star" {
   tab.click("Next puzzle")
   expect heading(tab) == "No. 1 Little Lamb"
   tab.visit(first)
-  expect handmade_tiles(tab) == ["A par 2 yours", "★ A par 1"]
+  expect peek_at_handmade(tab) == ["A par 2 yours", "★ A par 1"]
 }
 
 test "a tune can be written and hidden when the browser has no room to save it" {

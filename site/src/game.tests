@@ -1,6 +1,7 @@
-import test_tabs { BrowserTab, open_blank_tab, open_tab }
+import test_tabs { BrowserTab, open_tab }
 import ./helpers {
-  handmade_tiles, heading, make_move, moves_line, notes_of, saved_wins, solve_first_puzzle,
+  heading, make_move, moves_line, notes_of, open_with_saved, peek_at_handmade, saved_wins,
+  solve_first_puzzle, wins_of,
 }
 import ./listening { SilentSpeaker }
 import ./samples { lamb_recipe, link_to, route_of }
@@ -25,10 +26,7 @@ test "a win in par is saved with a star, whether its puzzle is written or compos
 }
 
 test "a win on a composed puzzle is still there on the next visit" {
-  tab = open_blank_tab()
-  medals = List.filled_by(12, index => "[{index + 1}, \"found\"]").join(", ")
-  tab.store(:local, "third-melody.progress", "\{\"medals\": [{medals}]}")
-  tab.visit("/")
+  tab = open_with_saved("/", [("progress", wins_of(List.filled_by(12, index => index + 1)))])
   for move in shortest_route_of(13) { make_move(tab, move) }
 
   tab.visit("/")
@@ -148,7 +146,7 @@ test "undoing nothing in a second tab leaves a link's moves, and its tile" {
   second.press("ctrl+z")
   second.reload()
   expect moves_line(second) == "3 moves · par 4"
-  expect handmade_tiles(second) == ["A par 4 unfinished"]
+  expect peek_at_handmade(second) == ["A par 4 unfinished"]
 }
 
 test "saved moves are taken up only if they can be played, and leave the puzzle unsolved" {
@@ -162,8 +160,6 @@ test "saved moves are taken up only if they can be played, and leave the puzzle 
     ("nonsense", "0 moves"),
   )
 
-  tab = open_blank_tab()
-  tab.store(:local, "third-melody.bookmarks", "[[1,\{\"moves\":[{moves}]}]]")
-  tab.visit("/")
+  tab = open_with_saved("/", [("bookmarks", "[[1,\{\"moves\":[{moves}]}]]")])
   expect moves_line(tab) == "{count} · par 1" and not tab.is_visible("There it is.")
 }

@@ -1,8 +1,9 @@
-import test_tabs { BrowserTab, css, open_blank_tab, open_tab, wait }
+import test_tabs { BrowserTab, css, open_tab, wait }
 import ./composer
 import ./geometry { Point, polar }
 import ./helpers {
-  fragment_in, low_notes, make_move, moves_line, notes_of, prompt, rings_shown, saved_wins,
+  Pointer, fragment_in, low_notes, make_move, moves_line, notes_of, open_for, prompt, rings_shown,
+  saved_wins,
 }
 import ./listening { SilentSpeaker, bars_played, tone_count }
 import ./samples { middle_of }
@@ -57,9 +58,9 @@ test "a fragment that's carried to the other ring is traded" {
 }
 
 // The mouse goes in eight moves, as a test's finger does.
-fn drag_straight(tab: BrowserTab, from: Point, to: Point, by_finger: Bool) {
+fn drag_straight(tab: BrowserTab, from: Point, to: Point, pointer: Pointer) {
   wheel = css("#wheel")
-  if by_finger {
+  if pointer == :finger {
     tab.finger_down(wheel, from.x, from.y)
     tab.finger_move(wheel, to.x, to.y)
     return tab.finger_up()
@@ -77,23 +78,19 @@ fn drag_straight(tab: BrowserTab, from: Point, to: Point, by_finger: Bool) {
 
 test "puzzle 3 is won by dragging inner fragment 3 straight to outer fragment 2" {
   set_time_limit(120s)
-  by_finger = each(false, true)
-  tab = open_blank_tab()
-  if by_finger { tab.add_touch_screen() }
-  tab.visit("/?puzzle=3")
+  pointer = each(Pointer.all)
+  tab = open_for(pointer, "/?puzzle=3")
   start = composer.song(3).puzzle.start
-  drag_straight(tab, middle_of(start, 6), middle_of(start, 1), by_finger)
+  drag_straight(tab, middle_of(start, 6), middle_of(start, 1), pointer)
   expect prompt(tab) == "There it is. Found in 1 move, the fewest possible."
 }
 
 test "each straight drag between the rings does what pressing its two fragments does" {
   set_time_limit(5m)
-  (number, by_finger) = each((3, false), (12, false), (3, true))
-  tab = open_blank_tab()
-  if by_finger { tab.add_touch_screen() }
+  (number, pointer): (Int, Pointer) = each((3, :mouse), (12, :mouse), (3, :finger))
+  tab = open_for(pointer, "/?puzzle={number}")
   tab.set_reduced_motion(true)
   tab.set_frame_rate(4)
-  tab.visit("/?puzzle={number}")
   for _ in 0..2 { tab.press("p") }
   start = composer.song(number).puzzle.start
   for on_outer in 0..start.per_ring() {
@@ -102,7 +99,7 @@ test "each straight drag between the rings does what pressing its two fragments 
       pressed = (tab.texts(css("#wheel .note")), low_notes(tab), prompt(tab))
       for (from, to) in [(on_outer, on_inner), (on_inner, on_outer)] {
         tab.press("ctrl+z")
-        drag_straight(tab, middle_of(start, from), middle_of(start, to), by_finger)
+        drag_straight(tab, middle_of(start, from), middle_of(start, to), pointer)
         expect (tab.texts(css("#wheel .note")), low_notes(tab), prompt(tab)) == pressed
         expect moves_line(tab).starts_with("1 move")
       }
@@ -148,9 +145,7 @@ test "Escape gives up a drag" {
 test "a finger turns a ring, unless the touch is interrupted" {
   set_time_limit(120s)
   is_interrupted = each(false, true)
-  tab = open_blank_tab()
-  tab.add_touch_screen()
-  tab.visit("/")
+  tab = open_for(:finger, "/")
   for index, (angle, radius) in winning_turn {
     at = polar(angle, radius)
     if index == 0 {
@@ -193,9 +188,7 @@ test "a key that moves the rings ends a drag" {
 
 test "after a drag, a click with no pointer press picks a fragment up" {
   set_time_limit(120s)
-  tab = open_blank_tab()
-  tab.add_touch_screen()
-  tab.visit("/")
+  tab = open_for(:finger, "/")
   if each("mouse", "finger") == "mouse" {
     drag_through(tab, [(165.0, inner), (180.0, inner), (195.0, inner)])
     tab.pointer_up()

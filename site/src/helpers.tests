@@ -1,12 +1,77 @@
-import test_tabs { BrowserTab, css, wait }
+// What the page tests do and read. See also samples.tests, and listening.tests for the sound.
+import test_tabs { BrowserTab, css, open_blank_tab, wait }
 import ./music
 import ./recipe { Recipe }
 import ./rings { Move }
-import ./samples { route_of }
+import ./samples { lamb, route_of }
+
+// ---- Opening the page ----
+
+pub type Pointer = mouse | finger
+
+// A finger needs a touch screen, which has to be there before the page loads.
+pub fn open_for(pointer: Pointer, address: Str, width: Int? = none) -> BrowserTab {
+  tab = open_blank_tab()
+  if pointer == :finger { tab.add_touch_screen() }
+  if width is some(pixels) { tab.resize(pixels, 700) }
+  tab.visit(address)
+  tab
+}
+
+// Opens the page in a browser that already holds these texts, by their names in its storage.
+pub fn open_with_saved(address: Str, saved: [(Str, Str)]) -> BrowserTab {
+  tab = open_blank_tab()
+  for (name, text) in saved { tab.store(:local, "third-melody.{name}", text) }
+
+  tab.visit(address)
+  tab
+}
+
+// ---- What's saved ----
+
+// The wins, as the browser has them.
+pub fn saved_wins(tab: BrowserTab) -> Text? { tab.stored(:local, "third-melody.progress") }
+
+pub fn all_that_is_saved(tab: BrowserTab) -> List<(Text, Text?)> {
+  tab.stored_keys(:local).sorted().map(key => (key, tab.stored(:local, key)))
+}
+
+// What's saved once each of these puzzles has been won without a star.
+pub fn wins_of(numbers: [Int]) -> Text {
+  "\{\"medals\":[{numbers.map(number => "[{number},\"found\"]").join(",")}]}"
+}
+
+// ---- Reading the puzzle ----
+
+pub fn heading(tab: BrowserTab) -> Text { tab.texts(css(".intro h2")).join("") }
+
+// The tune to find, with a dot for each rest.
+pub fn tune_to_find(tab: BrowserTab) -> Text {
+  tab.name_of(css(".roll")).replace("Bars ", "").replace("rest", ".").replace(", ", "")
+}
+
+pub fn prompt(tab: BrowserTab) -> Text { tab.texts(css(".prompt p")).join("") }
+
+pub fn moves_line(tab: BrowserTab) -> Text { tab.texts(css(".move-bar p")).join("") }
+
+// What the page calls the fragment in a seat.
+pub fn fragment_in(seat: Size, per_ring: Size) -> Text {
+  if seat < per_ring { "Outer fragment {seat + 1}" } else { "Inner fragment {seat - per_ring + 1}" }
+}
 
 // The bars of one fragment, in the order that they're played.
 pub fn notes_of(tab: BrowserTab, fragment: Str) -> Text {
   (tab.attribute(fragment, "aria-description") else "").replace("Bars ", "")
+}
+
+// Each bar on the rings, and where it's drawn.
+pub fn rings_shown(tab: BrowserTab) -> (List<Text>, List<Text?>) {
+  wait(2s)
+  places = ["Outer", "Inner"].map(ring => {
+    tab.attribute(css("[aria-label='{ring} fragment 1'] .tray"), "d")
+  })
+
+  (tab.texts(css("#wheel .note")), places)
 }
 
 // The low notes in the middle of the wheel, from the top of the loop. Its line has 16 points to
@@ -37,28 +102,7 @@ fn bar_at(point: Str) -> Text {
   "{1 + (line else panic("{point} is off the stave"))}"
 }
 
-// Each bar on the rings, and where it's drawn.
-pub fn rings_shown(tab: BrowserTab) -> (List<Text>, List<Text?>) {
-  wait(2s)
-  places = ["Outer", "Inner"].map(ring => {
-    tab.attribute(css("[aria-label='{ring} fragment 1'] .tray"), "d")
-  })
-
-  (tab.texts(css("#wheel .note")), places)
-}
-
-pub fn prompt(tab: BrowserTab) -> Text { tab.texts(css(".prompt p")).join("") }
-
-pub fn moves_line(tab: BrowserTab) -> Text { tab.texts(css(".move-bar p")).join("") }
-
-pub fn solve_first_puzzle(tab: BrowserTab) {
-  for _ in 0..4 { tab.click("Turn the inner ring counterclockwise") }
-}
-
-// What the page calls the fragment in a seat.
-pub fn fragment_in(seat: Size, per_ring: Size) -> Text {
-  if seat < per_ring { "Outer fragment {seat + 1}" } else { "Inner fragment {seat - per_ring + 1}" }
-}
+// ---- Playing it ----
 
 // Makes a move from the keyboard.
 pub fn make_move(tab: BrowserTab, move: Move) {
@@ -74,11 +118,6 @@ pub fn make_move(tab: BrowserTab, move: Move) {
     :trade(a, b) => for seat in [a, b] { tab.press_in(fragment_in(seat, per_ring), "enter") }
   }
 }
-
-// The wins, as the browser has them.
-pub fn saved_wins(tab: BrowserTab) -> Text? { tab.stored(:local, "third-melody.progress") }
-
-pub fn heading(tab: BrowserTab) -> Text { tab.texts(css(".intro h2")).join("") }
 
 // Does just what the hint's words say.
 pub fn follow_hint(tab: BrowserTab) {
@@ -102,29 +141,35 @@ pub fn follow_hint(tab: BrowserTab) {
   }
 }
 
+pub fn solve_first_puzzle(tab: BrowserTab) {
+  for _ in 0..4 { tab.click("Turn the inner ring counterclockwise") }
+}
+
 // Solves the handmade puzzle that's open, from its start, in par and with no hint.
 pub fn win_handmade(tab: BrowserTab) {
   recipe = Recipe.from_code(tab.address().replace("/?handmade=", "")) else panic("it has no code")
   for move in route_of(recipe.start(), recipe.tune) { make_move(tab, move) }
 }
 
-// The tune to find, with a dot for each rest.
-pub fn tune_to_find(tab: BrowserTab) -> Text {
-  tab.name_of(css(".roll")).replace("Bars ", "").replace("rest", ".").replace(", ", "")
-}
+// ---- The list of puzzles ----
 
-pub fn all_that_is_saved(tab: BrowserTab) -> List<(Text, Text?)> {
-  tab.stored_keys(:local).sorted().map(key => (key, tab.stored(:local, key)))
-}
+pub fn handmade_tiles(tab: BrowserTab) -> List<Text> { tab.texts(css(".handmade .tile")) }
 
-// Opens the list to read them, and closes it again.
-pub fn handmade_tiles(tab: BrowserTab) -> List<Text> {
+pub fn composed_tiles(tab: BrowserTab) -> List<Text> { tab.texts(css(".composed .tile")) }
+
+// Opens the list to read the handmade tiles, and closes it again.
+pub fn peek_at_handmade(tab: BrowserTab) -> List<Text> {
   tab.click("Puzzles")
-  tiles = tab.texts(css(".handmade .tile"))
+  tiles = handmade_tiles(tab)
   expect tab.is_visible("Handmade") == not tiles.is_empty()
   tab.click("Close")
   tiles
 }
+
+// The rings have an Undo of their own.
+pub fn undo_button() -> Text { css("dialog button", text: "Undo") }
+
+// ---- The editor ----
 
 pub fn open_editor(tab: BrowserTab) {
   tab.click("Puzzles")
@@ -143,12 +188,6 @@ pub fn write_tune(tab: BrowserTab, notes: Str) {
   }
 }
 
-pub fn hide_as(tab: BrowserTab, typed: Str, par: Int) {
-  tab.type("Title", typed)
-  tab.click("Par {par}")
-  tab.click("Hide it")
-}
-
 // The notes in the editor, with a dot for each rest.
 pub fn drafted(tab: BrowserTab) -> Text {
   List
@@ -157,4 +196,23 @@ pub fn drafted(tab: BrowserTab) -> Text {
       if placed.is_empty() { "." } else { placed.join("") }
     })
     .join("")
+}
+
+pub fn hide_as(tab: BrowserTab, typed: Str, par: Int) {
+  tab.type("Title", typed)
+  tab.click("Par {par}")
+  tab.click("Hide it")
+}
+
+// Hides Lamb with each title and par in turn, and returns their addresses.
+pub fn hide_lambs(tab: BrowserTab, tries: [(Str, Int)]) -> List<Text> {
+  var addresses = List<Text>()
+  for (title, par) in tries {
+    open_editor(tab)
+    if addresses.is_empty() { write_tune(tab, lamb) }
+    hide_as(tab, title, par)
+    addresses.push(tab.address())
+  }
+
+  addresses
 }

@@ -1,5 +1,5 @@
-import test_tabs { css, open_blank_tab, open_tab }
-import ./helpers { drafted, moves_line, note_at, open_editor }
+import test_tabs { css, open_tab }
+import ./helpers { drafted, moves_line, note_at, open_editor, open_for }
 import ./listening { SilentSpeaker, bars_played }
 import ./speaker { Speaker }
 
@@ -41,10 +41,7 @@ test "the keyboard writes notes, a held key acts once, and no key moves the ring
 
 test "a finger can write any length of loop on a phone, and no target is under 24 px" {
   set_time_limit(120s)
-  tab = open_blank_tab()
-  tab.add_touch_screen()
-  tab.resize(each(340, 390, 961), 700)
-  tab.visit("/")
+  tab = open_for(:finger, "/", width: each(340, 390, 961))
   open_editor(tab)
   for length in [18, 24, 30, 32] {
     tab.tap("{length} pulses")

@@ -1,6 +1,6 @@
 // Tries each way of pressing after each other way, since one may leave something behind.
-import test_tabs { BrowserTab, css, open_blank_tab, open_tab, wait }
-import ./helpers { moves_line }
+import test_tabs { BrowserTab, css, open_tab, wait }
+import ./helpers { moves_line, open_for }
 import ./listening { SilentSpeaker, bars_played, tone_count }
 import ./speaker { Speaker }
 
@@ -50,18 +50,11 @@ fn hold_key(tab: BrowserTab, label: Str, key: Str) {
   tab.key_up(key)
 }
 
-fn open_touch_tab() -> BrowserTab {
-  tab = open_blank_tab()
-  tab.add_touch_screen()
-  tab.set_frame_rate(4)
-  tab.visit("/")
-  tab
-}
-
 test "every press of a bar strikes it once" {
   set_time_limit(5m)
   bar = Control { label: "Bar 3", picture: ".xylophone", at: (88.0, 62.0), away: (152.0, 62.0) }
-  tab = open_touch_tab()
+  tab = open_for(:finger, "/")
+  tab.set_frame_rate(4)
   first = each(Way.all)
   for way in Way.all.flat_map(second => [first, second]) {
     before = tone_count()
@@ -79,7 +72,8 @@ test "every whole press of a fragment picks it up, and doesn't go on to reverse 
     away: (358.0, 0.0),
   }
 
-  tab = open_touch_tab()
+  tab = open_for(:finger, "/")
+  tab.set_frame_rate(4)
   first = each(Way.all)
   for way in Way.all.flat_map(second => [first, second]) {
     press(tab, fragment, way)

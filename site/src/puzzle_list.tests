@@ -1,7 +1,8 @@
-import test_tabs { BrowserTab, css, open_blank_tab, open_tab, wait }
+import test_tabs { BrowserTab, css, open_tab, wait }
 import ./helpers {
-  drafted, follow_hint, handmade_tiles, heading, hide_as, low_notes, make_move, moves_line,
-  notes_of, open_editor, rings_shown, solve_first_puzzle, win_handmade, write_tune,
+  composed_tiles, drafted, follow_hint, handmade_tiles, heading, hide_as, hide_lambs, low_notes,
+  make_move, moves_line, notes_of, open_editor, open_for, open_with_saved, peek_at_handmade,
+  rings_shown, solve_first_puzzle, undo_button, win_handmade, wins_of,
 }
 import ./listening { SilentSpeaker, bars_played, tone_count }
 import ./samples { lamb, lamb_recipe, link_to }
@@ -89,17 +90,12 @@ test "an address that was shared opens the puzzle that it always has" {
 }
 
 test "someone who has finished the songbook comes back to a composed puzzle, with its address" {
-  medals = List.filled_by(12, index => "[{index + 1}, \"found\"]").join(", ")
-  tab = open_blank_tab()
-  tab.store(:local, "third-melody.progress", "\{\"medals\": [{medals}]}")
-  tab.visit("/")
+  tab = open_with_saved("/", [("progress", wins_of(List.filled_by(12, index => index + 1)))])
   expect heading(tab).starts_with("No. 13 ") and tab.address() == "/?puzzle=13"
 }
 
 test "damaged storage gives the first puzzle" {
-  tab = open_blank_tab()
-  tab.store(:local, "third-melody.progress", "[nonsense")
-  tab.visit("/")
+  tab = open_with_saved("/", [("progress", "[nonsense")])
   expect heading(tab) == "No. 1 Little Lamb"
 }
 
@@ -139,8 +135,6 @@ test "someone who has paused isn't startled by the next puzzle" {
   expect tone_count() == before
 }
 
-fn composed_tiles(tab: BrowserTab) -> List<Text> { tab.texts(css(".composed .tile")) }
-
 test "a composed puzzle is listed once it has been played, and opens as it was left" {
   tab = open_tab("/?puzzle=500")
   tab.click("Puzzles")
@@ -174,13 +168,10 @@ test "a hint alone lists a composed puzzle, even in another tab's open list" {
 }
 
 test "puzzles that were saved already are listed once each, and numbers that have none aren't" {
-  tab = open_blank_tab()
   medals = `{"medals":[[99999,"perfect"],[12,"found"],[100000,"found"],[14,"found"]]}`
   bookmarks =
     `[[14,{"moves":[{"reverse":0}]}],[13,{"was_helped":true}],[4,{"was_helped":true}],[20,{}]]`
-  tab.store(:local, "third-melody.progress", medals)
-  tab.store(:local, "third-melody.bookmarks", bookmarks)
-  tab.visit("/")
+  tab = open_with_saved("/", [("progress", medals), ("bookmarks", bookmarks)])
   tab.click("Puzzles")
   expect composed_tiles(tab) == [
     "No. 13 Egrets by the Shore unfinished",
@@ -194,12 +185,11 @@ test "puzzles that were saved already are listed once each, and numbers that hav
 
 test "a list of 300 opens before their tunes are composed, with the button to compose above them" {
   set_time_limit(2m)
-  medals = List.filled_by(300, index => "[{312 - index}, \"found\"]").join(", ")
-  tab = open_blank_tab()
-  tab.store(:local, "third-melody.progress", "\{\"medals\": [{medals}]}")
-  tab.store(:local, "third-melody.bookmarks", `[[500,{"was_helped":true}]]`)
+  tab = open_with_saved("/", [
+    ("progress", wins_of(List.filled_by(300, index => 312 - index))),
+    ("bookmarks", `[[500,{"was_helped":true}]]`),
+  ])
   tab.resize(1280, 720)
-  tab.visit("/")
   tab.click("Puzzles")
   expect tab.count(css(".composed .is-found")) == 300 and tab.count(css(".composed path")) == 0
   button = tab.bounding_box("Compose a new one")
@@ -213,19 +203,19 @@ test "a list of 300 opens before their tunes are composed, with the button to co
 test "a puzzle that was sent is listed while it has a win, moves or a hint, with the newest first" {
   (a, b, c) = (lamb_recipe("A", 2), lamb_recipe("B", 3), lamb_recipe("C", 1))
   tab = open_tab(link_to(a))
-  expect handmade_tiles(tab).is_empty()
+  expect peek_at_handmade(tab).is_empty()
   make_move(tab, :reverse(0))
   tab.visit(link_to(b))
   tab.click("Hint")
   tab.visit(link_to(c))
   win_handmade(tab)
-  expect handmade_tiles(tab) == ["★ C par 1", "B par 3 unfinished", "A par 2 unfinished"]
+  expect peek_at_handmade(tab) == ["★ C par 1", "B par 3 unfinished", "A par 2 unfinished"]
 
   tab.click("Puzzles")
   tab.click("A, par 2, unfinished")
   expect tab.address() == link_to(a) and moves_line(tab) == "1 move · par 2"
   tab.click("Start over")
-  expect handmade_tiles(tab) == ["★ C par 1", "B par 3 unfinished"]
+  expect peek_at_handmade(tab) == ["★ C par 1", "B par 3 unfinished"]
   tab.click("Undo")
 
   // A win doesn't move a tile, and a worse one doesn't take a star away.
@@ -233,7 +223,7 @@ test "a puzzle that was sent is listed while it has a win, moves or a hint, with
   win_handmade(tab)
   tab.visit(link_to(c))
   follow_hint(tab)
-  expect handmade_tiles(tab) == ["A par 2 unfinished", "★ C par 1", "B par 3"]
+  expect peek_at_handmade(tab) == ["A par 2 unfinished", "★ C par 1", "B par 3"]
   tab.click("Puzzles")
   expect tab.is_visible("B, par 3, found") and tab.is_visible("0 of 12 found")
   expect tab.attribute("C, par 1, found with a star", "aria-current") == "true"
@@ -241,11 +231,9 @@ test "a puzzle that was sent is listed while it has a win, moves or a hint, with
 }
 
 test "handmade puzzles are listed above composed ones, unless their saved codes can't be read" {
-  tab = open_blank_tab()
-  tab.store(:local, "third-melody.handmade", `{"records":{"nonsense":{"is_mine":true}}}`)
-  tab.visit("/?puzzle=500")
+  tab = open_with_saved("/?puzzle=500", [("handmade", `{"records":{"nonsense":{"is_mine":true}}}`)])
   tab.click("Hint")
-  expect handmade_tiles(tab).is_empty()
+  expect peek_at_handmade(tab).is_empty()
   tab.visit(link_to(lamb_recipe("A", 2)))
   tab.click("Hint")
   tab.click("Puzzles")
@@ -253,34 +241,16 @@ test "handmade puzzles are listed above composed ones, unless their saved codes 
   expect (tab.stored(:local, "third-melody.handmade") else "").contains("nonsense")
 }
 
-// Hides Lamb with each title and par in turn, and returns their addresses.
-fn hide_lambs(tab: BrowserTab, tries: [(Str, Int)]) -> List<Text> {
-  var addresses = List<Text>()
-  for (title, par) in tries {
-    open_editor(tab)
-    if addresses.is_empty() { write_tune(tab, lamb) }
-    hide_as(tab, title, par)
-    addresses.push(tab.address())
-  }
-
-  addresses
-}
-
-fn tiles(tab: BrowserTab) -> List<Text> { tab.texts(css(".handmade .tile")) }
-
 fn news(tab: BrowserTab) -> Text { tab.texts(css("dialog [role=status]")).join("") }
-
-// The rings have an Undo of their own.
-fn undo_button() -> Text { css("dialog button", text: "Undo") }
 
 test "one press removes a tile for good, and the list and the puzzle stay open" {
   tab = open_tab("/")
   links = hide_lambs(tab, [("A", 1), ("B", 2), ("C", 3)])
   tab.click("Puzzles")
-  expect tiles(tab) == ["C par 3 yours", "B par 2 yours", "A par 1 yours"]
+  expect handmade_tiles(tab) == ["C par 3 yours", "B par 2 yours", "A par 1 yours"]
   expect news(tab) == "" and not tab.is_visible(undo_button())
   tab.click("Remove B, par 2")
-  expect tiles(tab) == ["C par 3 yours", "A par 1 yours"]
+  expect handmade_tiles(tab) == ["C par 3 yours", "A par 1 yours"]
   expect news(tab) == "B, par 2, was removed." and tab.is_visible(undo_button())
   tab.press("escape")
   expect tab.is_focused("Puzzles")
@@ -288,7 +258,7 @@ test "one press removes a tile for good, and the list and the puzzle stay open" 
 
   if each(true, false) { tab.reload() }
   tab.click("Puzzles")
-  expect tiles(tab) == ["C par 3 yours", "A par 1 yours"]
+  expect handmade_tiles(tab) == ["C par 3 yours", "A par 1 yours"]
   expect news(tab) == "" and not tab.is_visible(undo_button())
 }
 
@@ -299,15 +269,15 @@ test "Undo puts the tiles back in their places, the last that was removed first"
   for label in ["Remove B, par 2", "Remove C, par 3"] { tab.click(label) }
   expect tab.attribute(undo_button(), "aria-description") == "Puts back C, par 3"
   tab.click(undo_button())
-  expect tiles(tab) == ["C par 3 yours", "A par 1 yours"]
+  expect handmade_tiles(tab) == ["C par 3 yours", "A par 1 yours"]
   expect news(tab) == "C, par 3, is back. B, par 2, was removed."
   tab.click(undo_button())
-  expect tiles(tab) == ["C par 3 yours", "B par 2 yours", "A par 1 yours"]
+  expect handmade_tiles(tab) == ["C par 3 yours", "B par 2 yours", "A par 1 yours"]
   expect news(tab) == "B, par 2, is back." and not tab.is_visible(undo_button())
 
   tab.reload()
   tab.click("Puzzles")
-  expect tiles(tab) == ["C par 3 yours", "B par 2 yours", "A par 1 yours"]
+  expect handmade_tiles(tab) == ["C par 3 yours", "B par 2 yours", "A par 1 yours"]
   tab.click("B, par 2, yours")
   expect tab.address() == links[1]
 }
@@ -317,11 +287,11 @@ test "a namesake stays, and the heading goes with the last tile and comes back w
   _ = hide_lambs(tab, [("A", 1), ("A", 2)])
   tab.click("Puzzles")
   tab.click("Remove A, par 2")
-  expect tiles(tab) == ["A par 1 yours"]
+  expect handmade_tiles(tab) == ["A par 1 yours"]
   tab.click("Remove A, par 1")
   expect not tab.is_visible("Handmade") and tab.is_focused(undo_button())
   tab.click(undo_button())
-  expect tab.is_visible("Handmade") and tiles(tab) == ["A par 1 yours"]
+  expect tab.is_visible("Handmade") and handmade_tiles(tab) == ["A par 1 yours"]
 }
 
 test "among tiles that look the same, each Remove is described by its place, and takes its own" {
@@ -348,17 +318,16 @@ test "a removed puzzle stays open, and its link works as one that was sent" {
   tab.reload()
   for opener in [tab, open_tab(links[0], browser: "friend")] {
     expect opener.address() == links[0] and rings_shown(opener) == start
-    expect heading(opener) == "A" and handmade_tiles(opener).is_empty()
+    expect heading(opener) == "A" and peek_at_handmade(opener).is_empty()
     opener.click("Turn the inner ring clockwise")
-    expect handmade_tiles(opener) == ["A par 4 unfinished"]
+    expect peek_at_handmade(opener) == ["A par 4 unfinished"]
     opener.click("Start over")
-    expect handmade_tiles(opener).is_empty()
+    expect peek_at_handmade(opener).is_empty()
   }
 }
 
 test "numbered puzzles and sent ones have no Remove, and a removal leaves them and the draft alone" {
-  tab = open_blank_tab()
-  tab.store(:local, "third-melody.progress", `{"medals":[[4,"perfect"]]}`)
+  tab = open_with_saved("/", [("progress", `{"medals":[[4,"perfect"]]}`)])
   played = ["/?puzzle=500", link_to(lamb_recipe("Sent", 4))]
   for address in played {
     tab.visit(address)
@@ -371,7 +340,7 @@ test "numbered puzzles and sent ones have no Remove, and a removal leaves them a
   tab.click("Remove A, par 3")
   expect tab.is_visible("1 of 12 found")
   expect tab.is_visible("{songs[3].title}, found with a star")
-  expect tiles(tab) == ["Sent par 4 unfinished"]
+  expect handmade_tiles(tab) == ["Sent par 4 unfinished"]
   expect composed_tiles(tab) == ["No. 500 Swallows on the Hill unfinished"]
   for address in played {
     tab.visit(address)
@@ -393,7 +362,7 @@ test "one of mine has no Remove while it's won or unfinished, and the list says 
   }
 
   tab.click("Puzzles")
-  expect tiles(tab).size == 1 and tab.count(css(".remove")) == 0
+  expect handmade_tiles(tab).size == 1 and tab.count(css(".remove")) == 0
   expect tab.has_text(css(".kept"), "won or unfinished has no Remove")
   if play != "move" { return }
   for label in ["Close", "Start over", "Puzzles"] { tab.click(label) }
@@ -410,8 +379,8 @@ test "Undo keeps what another tab has removed, hidden or played meanwhile" {
   open_editor(second)
   hide_as(second, "D", 1)
   for _ in 0..2 { first.click(undo_button()) }
-  expect tiles(first) == ["D par 1 yours", "C par 3 unfinished", "A par 1 yours"]
-  expect handmade_tiles(second) == tiles(first)
+  expect handmade_tiles(first) == ["D par 1 yours", "C par 3 unfinished", "A par 1 yours"]
+  expect peek_at_handmade(second) == handmade_tiles(first)
 }
 
 test "a Remove that another tab's win has overtaken leaves the win in the list" {
@@ -421,7 +390,7 @@ test "a Remove that another tab's win has overtaken leaves the win in the list" 
   won = "\{\"records\":\{\"{code}\":\{\"is_mine\":true,\"medal\":\"perfect\"}}}"
   tab.store(:local, "third-melody.handmade", won, is_heard: false)
   tab.click("Remove A, par 1")
-  expect tiles(tab) == ["★ A par 1"] and news(tab) == ""
+  expect handmade_tiles(tab) == ["★ A par 1"] and news(tab) == ""
   tab.press("s")
   expect moves_line(tab) == "0 moves · par 1"
 }
@@ -437,10 +406,7 @@ fn tab_to(tab: BrowserTab, target: Str) {
 
 test "on a phone, each Remove is big enough and clear of its title, and works by key and by finger" {
   set_time_limit(2m)
-  tab = open_blank_tab()
-  tab.add_touch_screen()
-  tab.resize(390, 700)
-  tab.visit("/")
+  tab = open_for(:finger, "/", width: 390)
   wide = "W".repeat(40)
   _ = hide_lambs(tab, [(wide, 3), ("B", 3)])
   start = rings_shown(tab)
@@ -454,19 +420,19 @@ test "on a phone, each Remove is big enough and clear of its title, and works by
   key = each("enter", "space")
   tab_to(tab, "Remove B, par 3")
   tab.press(key)
-  expect tiles(tab) == ["{wide} par 3 yours"] and tab.is_focused("Remove {wide}, par 3")
+  expect handmade_tiles(tab) == ["{wide} par 3 yours"] and tab.is_focused("Remove {wide}, par 3")
   tab.press("s")
   tab_to(tab, undo_button())
   tab.press(key)
-  expect tiles(tab).size == 2 and tab.is_focused("B, par 3, yours")
+  expect handmade_tiles(tab).size == 2 and tab.is_focused("B, par 3, yours")
   tab.press("w")
 
   tab.tap("Remove {wide}, par 3")
   undo = tab.bounding_box(undo_button())
   expect undo.width >= 24.0 and undo.height >= 24.0 and undo.y + undo.height < 700.0
-  expect tiles(tab) == ["B par 3 yours"] and not tab.overflows_horizontally(css("dialog"))
+  expect handmade_tiles(tab) == ["B par 3 yours"] and not tab.overflows_horizontally(css("dialog"))
   tab.tap(undo_button())
-  expect tiles(tab) == ["B par 3 yours", "{wide} par 3 yours"]
+  expect handmade_tiles(tab) == ["B par 3 yours", "{wide} par 3 yours"]
   tab.click("Close")
   expect moves_line(tab) == "0 moves · par 3" and rings_shown(tab) == start
 }
@@ -480,7 +446,7 @@ test "a held Enter removes one tile, or puts one back" {
     tab.key_down("enter")
     for _ in 0..3 { tab.key_repeat("enter") }
     tab.key_up("enter")
-    expect tiles(tab).size == left
+    expect handmade_tiles(tab).size == left
   }
 }
 
