@@ -38,17 +38,6 @@ test "each link has its own moves and hint, even with the same tune and title" {
   expect prompt(tab) == "There it is. Found in 3 moves, the fewest possible."
 }
 
-test "two tabs keep each other's moves on handmade puzzles" {
-  first = open_tab(link_to(lamb_recipe("A", 4)))
-  second = open_tab(link_to(lamb_recipe("B", 4)))
-  make_move(first, :reverse(0))
-  make_move(second, :trade(0, 4))
-  make_move(first, :reverse(1))
-  for tab in [first, second] { tab.reload() }
-
-  expect (moves_line(first), moves_line(second)) == ("2 moves · par 4", "1 move · par 4")
-}
-
 test "after a handmade puzzle, the next is the first numbered one that's unsolved" {
   tab = open_with_saved(link_to(lamb_recipe("A", 1)), [
     ("progress", `{"medals":[[1,"found"],[3,"found"]]}`),

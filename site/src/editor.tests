@@ -59,14 +59,6 @@ test "a title stops at 40 characters, in any script" {
   expect tab.value("Title") == letter.repeat(40)
 }
 
-test "two tabs write on one draft" {
-  (first, second) = (open_tab("/"), open_tab("/"))
-  for tab in [first, second] { open_editor(tab) }
-  write_tune(first, "1" + ".".repeat(23))
-  write_tune(second, ".2" + ".".repeat(16))
-  expect drafted(first) == "12" + ".".repeat(16)
-}
-
 test "a saved draft that's damaged gives an empty one" {
   high_notes = "\{\"notes\":[{"6,".repeat(31)}6]}"
   tab = open_with_saved("/", [

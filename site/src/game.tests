@@ -1,23 +1,18 @@
 import test_tabs { BrowserTab, open_tab }
 import ./helpers {
-  heading, make_move, moves_line, notes_of, open_with_saved, peek_at_handmade, saved_wins,
-  solve_first_puzzle, wins_of,
+  heading, make_move, moves_line, notes_of, open_with_saved, saved_wins, solve_first_puzzle,
+  wins_of,
 }
 import ./listening { SilentSpeaker }
-import ./samples { lamb_recipe, link_to, route_of }
+import ./samples { route_of_puzzle }
 import ./speaker { Speaker }
 
 with test_tabs, Speaker = SilentSpeaker {}
 
-fn shortest_route_of(chosen: Number) -> List<Move> {
-  given = composer.song(chosen).puzzle
-  route_of(given.start, given.tune)
-}
-
 test "a win in par is saved with a star, whether its puzzle is written or composed" {
   chosen = each(1, 12, 13, 500, 99_999)
   tab = open_tab("/?puzzle={chosen}")
-  for move in shortest_route_of(chosen) {
+  for move in route_of_puzzle(chosen) {
     expect saved_wins(tab) is none
     make_move(tab, move)
   }
@@ -27,7 +22,7 @@ test "a win in par is saved with a star, whether its puzzle is written or compos
 
 test "a win on a composed puzzle is still there on the next visit" {
   tab = open_with_saved("/", [("progress", wins_of(List.filled_by(12, index => index + 1)))])
-  for move in shortest_route_of(13) { make_move(tab, move) }
+  for move in route_of_puzzle(13) { make_move(tab, move) }
 
   tab.visit("/")
   expect heading(tab) == "No. 14 Weavers after Rain"
@@ -55,7 +50,7 @@ test "undoing or starting over doesn't make up for a hint" {
 test "the next puzzle follows on past the songbook, and comes round after the last number" {
   (chosen, next) = each((12, "No. 13 Egrets by the Shore"), (99_999, "No. 1 Little Lamb"))
   tab = open_tab("/?puzzle={chosen}")
-  for move in shortest_route_of(chosen) { make_move(tab, move) }
+  for move in route_of_puzzle(chosen) { make_move(tab, move) }
 
   tab.click("Next puzzle")
   expect heading(tab) == next
@@ -91,7 +86,7 @@ test "leaving a puzzle doesn't make up for a hint" {
   tab = open_tab("/?puzzle=4")
   tab.click("Hint")
   leave_and_return(tab)
-  for move in shortest_route_of(4) { make_move(tab, move) }
+  for move in route_of_puzzle(4) { make_move(tab, move) }
 
   expect saved_wins(tab) == `{"medals":[[4,"found"]]}`
 }
@@ -113,40 +108,6 @@ test "a puzzle that's taken up again is silent after a reload, and opens with it
   tab.click("Puzzles")
   tab.click("Westminster")
   expect tab.is_visible("Stop the tune")
-}
-
-test "two tabs keep each other's moves" {
-  (first, second) = (open_tab("/?puzzle=4"), open_tab("/?puzzle=5"))
-  make_move(first, :reverse(0))
-  make_move(second, :trade(0, 3))
-  make_move(first, :reverse(1))
-  for tab in [first, second] { tab.reload() }
-
-  expect (moves_line(first), moves_line(second)) == ("2 moves · par 2", "1 move · par 2")
-}
-
-test "a hint in a second tab leaves the first one's moves, and counts against a star" {
-  (first, second) = (open_tab("/?puzzle=500"), open_tab("/?puzzle=500"))
-  for key in "w s w s w".words() { first.press(key) }
-  second.click("Hint")
-  first.reload()
-  expect moves_line(first) == "5 moves · par 3"
-  first.click("Start over")
-  for move in shortest_route_of(500) { make_move(first, move) }
-
-  expect moves_line(first) == "3 moves · par 3"
-  expect saved_wins(first) == `{"medals":[[500,"found"]]}`
-}
-
-test "undoing nothing in a second tab leaves a link's moves, and its tile" {
-  link = link_to(lamb_recipe("A", 4))
-  (first, second) = (open_tab(link), open_tab(link))
-  for key in "w s w".words() { first.press(key) }
-  first.close()
-  second.press("ctrl+z")
-  second.reload()
-  expect moves_line(second) == "3 moves · par 4"
-  expect peek_at_handmade(second) == ["A par 4 unfinished"]
 }
 
 test "saved moves are taken up only if they can be played, and leave the puzzle unsolved" {

@@ -166,6 +166,9 @@ pub fn peek_at_handmade(tab: BrowserTab) -> List<Text> {
   tiles
 }
 
+// What the list says of a removal.
+pub fn news(tab: BrowserTab) -> Text { tab.texts(css("dialog [role=status]")).join("") }
+
 // The rings have an Undo of their own.
 pub fn undo_button() -> Text { css("dialog button", text: "Undo") }
 

@@ -1,8 +1,8 @@
 import test_tabs { BrowserTab, css, open_tab, wait }
 import ./helpers {
-  composed_tiles, drafted, follow_hint, handmade_tiles, heading, hide_as, hide_lambs, low_notes,
-  make_move, moves_line, notes_of, open_editor, open_for, open_with_saved, peek_at_handmade,
-  rings_shown, solve_first_puzzle, undo_button, win_handmade, wins_of,
+  composed_tiles, drafted, follow_hint, handmade_tiles, heading, hide_lambs, low_notes, make_move,
+  moves_line, news, notes_of, open_editor, open_for, open_with_saved, peek_at_handmade, rings_shown,
+  solve_first_puzzle, undo_button, win_handmade, wins_of,
 }
 import ./listening { SilentSpeaker, bars_played, tone_count }
 import ./samples { lamb, lamb_recipe, link_to }
@@ -45,14 +45,6 @@ test "a win is remembered, and a worse one doesn't take its star away" {
   expect heading(tab) == "No. 2 Skipping Stones"
   tab.click("Puzzles")
   expect tab.is_visible("Little Lamb, found with a star") and tab.count(css(".is-found")) == 1
-}
-
-test "two tabs keep each other's wins" {
-  (first, second) = (open_tab("/?puzzle=1"), open_tab("/?puzzle=2"))
-  solve_first_puzzle(first)
-  for _ in 0..2 { second.press_in("Outer fragment 2", "enter") }
-  first.click("Puzzles")
-  expect first.is_visible("2 of 12 found") and heading(first) == "No. 1 Little Lamb"
 }
 
 test "a composed puzzle's address gives someone else the same puzzle" {
@@ -160,13 +152,6 @@ test "a composed puzzle is listed once it has been played, and opens as it was l
   expect composed_tiles(tab) == ["No. 13 Egrets by the Shore"]
 }
 
-test "a hint alone lists a composed puzzle, even in another tab's open list" {
-  (first, second) = (open_tab("/"), open_tab("/?puzzle=500"))
-  first.click("Puzzles")
-  second.click("Hint")
-  expect composed_tiles(first) == ["No. 500 Swallows on the Hill unfinished"]
-}
-
 test "puzzles that were saved already are listed once each, and numbers that have none aren't" {
   medals = `{"medals":[[99999,"perfect"],[12,"found"],[100000,"found"],[14,"found"]]}`
   bookmarks =
@@ -240,8 +225,6 @@ test "handmade puzzles are listed above composed ones, unless their saved codes 
   expect tab.texts(css("dialog h3")) == ["Handmade", "Composed puzzles"]
   expect (tab.stored(:local, "third-melody.handmade") else "").contains("nonsense")
 }
-
-fn news(tab: BrowserTab) -> Text { tab.texts(css("dialog [role=status]")).join("") }
 
 test "one press removes a tile for good, and the list and the puzzle stay open" {
   tab = open_tab("/")
@@ -367,32 +350,6 @@ test "one of mine has no Remove while it's won or unfinished, and the list says 
   if play != "move" { return }
   for label in ["Close", "Start over", "Puzzles"] { tab.click(label) }
   expect tab.is_visible("Remove A, par 2") and tab.count(css(".kept")) == 0
-}
-
-test "Undo keeps what another tab has removed, hidden or played meanwhile" {
-  first = open_tab("/")
-  links = hide_lambs(first, [("A", 1), ("B", 2), ("C", 3)])
-  second = open_tab(links[2])
-  for tab in [first, second] { tab.click("Puzzles") }
-  for label in ["Remove A, par 1", "Remove C, par 3"] { first.click(label) }
-  for label in ["Remove B, par 2", "Close", "Hint"] { second.click(label) }
-  open_editor(second)
-  hide_as(second, "D", 1)
-  for _ in 0..2 { first.click(undo_button()) }
-  expect handmade_tiles(first) == ["D par 1 yours", "C par 3 unfinished", "A par 1 yours"]
-  expect peek_at_handmade(second) == handmade_tiles(first)
-}
-
-test "a Remove that another tab's win has overtaken leaves the win in the list" {
-  tab = open_tab("/")
-  code = hide_lambs(tab, [("A", 1)])[0].replace("/?handmade=", "")
-  tab.click("Puzzles")
-  won = "\{\"records\":\{\"{code}\":\{\"is_mine\":true,\"medal\":\"perfect\"}}}"
-  tab.store(:local, "third-melody.handmade", won, is_heard: false)
-  tab.click("Remove A, par 1")
-  expect handmade_tiles(tab) == ["★ A par 1"] and news(tab) == ""
-  tab.press("s")
-  expect moves_line(tab) == "0 moves · par 1"
 }
 
 fn tab_to(tab: BrowserTab, target: Str) {

@@ -1,4 +1,5 @@
 // Tunes, puzzles and answers that several files' tests use. None of this needs a page.
+import ./composer { Number }
 import ./geometry { Point, polar }
 import ./hider
 import ./music { Bar }
@@ -19,6 +20,11 @@ pub fn link_to(recipe: Recipe) -> Text { "/?handmade={recipe.code()}" }
 
 pub fn route_of(rings: Rings, tune: [Bar?]) -> List<Move> {
   solver.shortest_route(rings, tune) else panic("there's no route")
+}
+
+pub fn route_of_puzzle(number: Number) -> List<Move> {
+  given = composer.song(number).puzzle
+  route_of(given.start, given.tune)
 }
 
 // Where a hand takes hold of the fragment in a seat.

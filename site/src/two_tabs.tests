@@ -1,13 +1,113 @@
-// Plays puzzle 2 in two tabs at once, and compares what's kept with a plain model.
+// What's kept when the page is open in two tabs at once.
 import test_tabs { BrowserTab, open_tab }
 import ./composer
-import ./helpers { fragment_in, make_move, moves_line, notes_of, prompt }
+import ./helpers {
+  composed_tiles, drafted, fragment_in, handmade_tiles, heading, hide_as, hide_lambs, make_move,
+  moves_line, news, notes_of, open_editor, peek_at_handmade, prompt, saved_wins, solve_first_puzzle,
+  undo_button, write_tune,
+}
 import ./listening { SilentSpeaker }
 import ./recipe { Recipe }
-import ./samples { link_to }
+import ./samples { lamb_recipe, link_to, route_of_puzzle }
 import ./speaker { Speaker }
 
 with test_tabs, Speaker = SilentSpeaker {}
+
+test "two tabs keep each other's wins" {
+  (first, second) = (open_tab("/?puzzle=1"), open_tab("/?puzzle=2"))
+  solve_first_puzzle(first)
+  for _ in 0..2 { second.press_in("Outer fragment 2", "enter") }
+  first.click("Puzzles")
+  expect first.is_visible("2 of 12 found") and heading(first) == "No. 1 Little Lamb"
+}
+
+test "two tabs keep each other's moves" {
+  (first, second) = (open_tab("/?puzzle=4"), open_tab("/?puzzle=5"))
+  make_move(first, :reverse(0))
+  make_move(second, :trade(0, 3))
+  make_move(first, :reverse(1))
+  for tab in [first, second] { tab.reload() }
+
+  expect (moves_line(first), moves_line(second)) == ("2 moves · par 2", "1 move · par 2")
+}
+
+test "two tabs keep each other's moves on handmade puzzles" {
+  first = open_tab(link_to(lamb_recipe("A", 4)))
+  second = open_tab(link_to(lamb_recipe("B", 4)))
+  make_move(first, :reverse(0))
+  make_move(second, :trade(0, 4))
+  make_move(first, :reverse(1))
+  for tab in [first, second] { tab.reload() }
+
+  expect (moves_line(first), moves_line(second)) == ("2 moves · par 4", "1 move · par 4")
+}
+
+test "a hint in a second tab leaves the first one's moves, and counts against a star" {
+  (first, second) = (open_tab("/?puzzle=500"), open_tab("/?puzzle=500"))
+  for key in "w s w s w".words() { first.press(key) }
+  second.click("Hint")
+  first.reload()
+  expect moves_line(first) == "5 moves · par 3"
+  first.click("Start over")
+  for move in route_of_puzzle(500) { make_move(first, move) }
+
+  expect moves_line(first) == "3 moves · par 3"
+  expect saved_wins(first) == `{"medals":[[500,"found"]]}`
+}
+
+test "undoing nothing in a second tab leaves a link's moves, and its tile" {
+  link = link_to(lamb_recipe("A", 4))
+  (first, second) = (open_tab(link), open_tab(link))
+  for key in "w s w".words() { first.press(key) }
+  first.close()
+  second.press("ctrl+z")
+  second.reload()
+  expect moves_line(second) == "3 moves · par 4"
+  expect peek_at_handmade(second) == ["A par 4 unfinished"]
+}
+
+test "two tabs write on one draft" {
+  (first, second) = (open_tab("/"), open_tab("/"))
+  for tab in [first, second] { open_editor(tab) }
+  write_tune(first, "1" + ".".repeat(23))
+  write_tune(second, ".2" + ".".repeat(16))
+  expect drafted(first) == "12" + ".".repeat(16)
+}
+
+test "a hint alone lists a composed puzzle, even in another tab's open list" {
+  (first, second) = (open_tab("/"), open_tab("/?puzzle=500"))
+  first.click("Puzzles")
+  second.click("Hint")
+  expect composed_tiles(first) == ["No. 500 Swallows on the Hill unfinished"]
+}
+
+test "Undo keeps what another tab has removed, hidden or played meanwhile" {
+  first = open_tab("/")
+  links = hide_lambs(first, [("A", 1), ("B", 2), ("C", 3)])
+  second = open_tab(links[2])
+  for tab in [first, second] { tab.click("Puzzles") }
+  for label in ["Remove A, par 1", "Remove C, par 3"] { first.click(label) }
+  for label in ["Remove B, par 2", "Close", "Hint"] { second.click(label) }
+  open_editor(second)
+  hide_as(second, "D", 1)
+  for _ in 0..2 { first.click(undo_button()) }
+  expect handmade_tiles(first) == ["D par 1 yours", "C par 3 unfinished", "A par 1 yours"]
+  expect peek_at_handmade(second) == handmade_tiles(first)
+}
+
+test "a Remove that another tab's win has overtaken leaves the win in the list" {
+  tab = open_tab("/")
+  code = hide_lambs(tab, [("A", 1)])[0].replace("/?handmade=", "")
+  tab.click("Puzzles")
+  won = "\{\"records\":\{\"{code}\":\{\"is_mine\":true,\"medal\":\"perfect\"}}}"
+  tab.store(:local, "third-melody.handmade", won, is_heard: false)
+  tab.click("Remove A, par 1")
+  expect handmade_tiles(tab) == ["★ A par 1"] and news(tab) == ""
+  tab.press("s")
+  expect moves_line(tab) == "0 moves · par 1"
+}
+
+// ---- Puzzle 2 in both tabs, against a plain model of what's kept ----
 
 // The moves reverse one of the first three fragments, and the second is the one that's wrong.
 type Seat = u8 where it < 3
