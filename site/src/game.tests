@@ -100,16 +100,6 @@ test "a puzzle that was won with a hint can be opened again, and won with a star
   expect saved_wins(tab) == `{"medals":[[1,"perfect"]]}`
 }
 
-test "a puzzle that's taken up again is silent after a reload, and opens with its tune from the list" {
-  tab = open_tab("/?puzzle=4")
-  make_move(tab, :reverse(0))
-  tab.reload()
-  expect tab.is_visible("Play the rings") and tab.is_visible("Hear the tune")
-  tab.click("Puzzles")
-  tab.click("Westminster")
-  expect tab.is_visible("Stop the tune")
-}
-
 test "saved moves are taken up only if they can be played, and leave the puzzle unsolved" {
   (moves, count) = each(
     (`{"turn":["inner",1]},{"reverse":7},{"trade":[0,4]}`, "3 moves"),

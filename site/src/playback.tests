@@ -1,6 +1,6 @@
 import test_tabs { BrowserTab, css, open_tab, role, wait }
 import ./helpers { make_move, solve_first_puzzle }
-import ./listening { SilentSpeaker, times_played, tone_count, tones_played }
+import ./listening { SilentSpeaker, bars_played, times_played, tone_count, tones_played }
 import ./rings { Move }
 
 with test_tabs, Speaker = SilentSpeaker {}
@@ -111,6 +111,37 @@ test "a pause lasts through a move, and through a win" {
   solve_first_puzzle(tab)
   wait(3s)
   expect tone_count() == before and tab.count(css(".is-struck")) == 0
+}
+
+test "someone who has paused isn't startled by the next puzzle" {
+  tab = open_tab("/")
+  for _ in 0..2 { tab.press("p") }
+  before = tone_count()
+  solve_first_puzzle(tab)
+  tab.click("Next puzzle")
+  wait(1s)
+  expect tone_count() == before
+}
+
+test "a puzzle that's chosen during another's tune plays its own from the top" {
+  tab = open_tab("/")
+  tab.click("Hear the tune")
+  wait(1s)
+  tab.click("Puzzles")
+  before = tone_count()
+  tab.click("Westminster")
+  wait(1200ms)
+  expect bars_played(from: before) == [5, 3, 4, 1]
+}
+
+test "a puzzle that's taken up again is silent after a reload, and opens with its tune from the list" {
+  tab = open_tab("/?puzzle=4")
+  make_move(tab, :reverse(0))
+  tab.reload()
+  expect tab.is_visible("Play the rings") and tab.is_visible("Hear the tune")
+  tab.click("Puzzles")
+  tab.click("Westminster")
+  expect tab.is_visible("Stop the tune")
 }
 
 test "the bar that's lit is the one that's sounding" {
