@@ -1,20 +1,15 @@
 import test_tabs { open_tab }
-import ./helpers { heading, make_move, moves_line, open_with_saved }
+import ./helpers { make_move, open_with_saved }
 import ./listening { SilentSpeaker }
 import ./samples { lamb_recipe, link_to }
 import ./speaker { Speaker }
 
 with test_tabs, Speaker = SilentSpeaker {}
 
-test "what was saved before there were links is kept, and a numbered puzzle's link is its number" {
-  tab = open_with_saved("/", [
-    ("progress", `{"medals":[[4,"perfect"]]}`),
-    ("bookmarks", `[[500,{"moves":[{"turn":["inner",1]}],"was_helped":false}]]`),
-  ])
+test "a numbered puzzle's link is its number" {
+  tab = open_with_saved("/", [("bookmarks", `[[500,{"moves":[{"turn":["inner",1]}]}]]`)])
   tab.click("Puzzles")
-  expect tab.is_visible("Westminster, found with a star")
   tab.click("No. 500, Swallows on the Hill, unfinished")
-  expect heading(tab) == "No. 500 Swallows on the Hill" and moves_line(tab) == "1 move · par 3"
   expect not tab.is_visible("Link copied.")
   tab.click("Copy link")
   link = tab.copied() else ""

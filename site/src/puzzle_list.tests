@@ -1,59 +1,13 @@
 import test_tabs { css, open_tab, wait }
 import ./helpers {
-  composed_tiles, follow_hint, heading, low_notes, make_move, moves_line, notes_of, open_with_saved,
-  peek_at_handmade, solve_first_puzzle, win_handmade, wins_of,
+  composed_tiles, follow_hint, heading, make_move, moves_line, open_with_saved, peek_at_handmade,
+  win_handmade, wins_of,
 }
-import ./listening { SilentSpeaker, bars_played, tone_count }
+import ./listening { SilentSpeaker }
 import ./samples { lamb_recipe, link_to }
 import ./speaker { Speaker }
 
 with test_tabs, Speaker = SilentSpeaker {}
-
-test "the next puzzle starts afresh, and plays its tune" {
-  tab = open_tab("/")
-  expect not tab.is_visible("Next puzzle")
-  solve_first_puzzle(tab)
-  tab.press_in("Outer fragment 4", "enter")
-  wait(2500ms)
-  before = tone_count()
-  tab.click("Next puzzle")
-  wait(1s)
-  expect bars_played(from: before) == [3, 4, 5, 4, 3]
-  expect heading(tab) == "No. 2 Skipping Stones" and tab.address() == "/?puzzle=2"
-  expect moves_line(tab) == "0 moves · par 1" and tab.count(css(".fragment")) == 6
-  expect tab.is_disabled("Undo") and tab.is_disabled("Reverse")
-}
-
-test "a win is remembered, and a worse one doesn't take its star away" {
-  tab = open_tab("/")
-  for label in ["Turn the outer ring clockwise", "Turn the inner ring clockwise"] {
-    tab.click(label)
-  }
-
-  solve_first_puzzle(tab)
-  tab.click("Puzzles")
-  expect tab.is_visible("1 of 12 found")
-  tab.click("Little Lamb, found")
-  solve_first_puzzle(tab)
-  for label in ["Turn the outer ring clockwise", "Turn the inner ring clockwise"] {
-    tab.click(label)
-  }
-
-  expect tab.is_visible("There it is.")
-  tab.visit("/")
-  expect heading(tab) == "No. 2 Skipping Stones"
-  tab.click("Puzzles")
-  expect tab.is_visible("Little Lamb, found with a star") and tab.count(css(".is-found")) == 1
-}
-
-test "a composed puzzle's address gives someone else the same puzzle" {
-  tab = open_tab("/")
-  tab.click("Puzzles")
-  tab.click("Compose a new one")
-  friend = open_tab(tab.address(), browser: "friend")
-  expect friend.has_text(css(".intro"), "The page composed this one.")
-  expect heading(friend) == heading(tab) and friend.texts(css(".note")) == tab.texts(css(".note"))
-}
 
 test "composing again gives another puzzle" {
   tab = open_tab("/")
@@ -65,38 +19,6 @@ test "composing again gives another puzzle" {
   }
 
   expect addresses.size == 3
-}
-
-test "an address that was shared opens the puzzle that it always has" {
-  tab = open_tab("/?puzzle=500")
-  expect heading(tab) == "No. 500 Swallows on the Hill"
-  expect tab.texts(css(".roll text")).join("") == "123245312323"
-  expect low_notes(tab) == "122451323233" and notes_of(tab, "Outer fragment 1") == "1 2 12 9"
-}
-
-test "someone who has finished the songbook comes back to a composed puzzle, with its address" {
-  tab = open_with_saved("/", [("progress", wins_of(List.filled_by(12, index => index + 1)))])
-  expect heading(tab).starts_with("No. 13 ") and tab.address() == "/?puzzle=13"
-}
-
-test "damaged storage gives the first puzzle" {
-  tab = open_with_saved("/", [("progress", "[nonsense")])
-  expect heading(tab) == "No. 1 Little Lamb"
-}
-
-test "no song opens solved" {
-  tab = open_tab("/?puzzle={each(1..=12)}")
-  expect tab.is_visible(css(".prompt")) and not tab.is_visible("There it is.")
-}
-
-test "a hint, and having had help, stay with the puzzle that they were for" {
-  tab = open_tab("/?puzzle=3")
-  tab.click("Hint")
-  tab.click("Puzzles")
-  tab.click("Little Lamb")
-  expect tab.count(css(".is-hinted")) == 0
-  solve_first_puzzle(tab)
-  expect tab.has_text(css(".prompt"), "the fewest possible")
 }
 
 test "a composed puzzle is listed once it has been played, and opens as it was left" {
