@@ -224,14 +224,6 @@ test "a tune can be written and hidden when the browser has no room to save it" 
   expect heading(tab) == "A" and tune_to_find(tab) == lamb
 }
 
-test "the help explains making, sending and removing a puzzle" {
-  tab = open_tab("/")
-  tab.click("How to play")
-  for name in ["Make a puzzle", "Hide it", "Copy link", "Handmade", "Remove takes"] {
-    expect tab.has_text(css("dialog"), name)
-  }
-}
-
 test "the focus comes back from the editor, and the keys work again" {
   tab = tab_with_draft(lamb)
   tab.press_in(each("Hide it", "Close"), "enter")

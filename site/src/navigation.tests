@@ -5,9 +5,9 @@ import ./helpers {
   open_with_saved, prompt, saved_wins, solve_first_puzzle, tune_to_find, win_handmade, wins_of,
 }
 import ./listening { SilentSpeaker, bars_played, tone_count }
+import ./recipe
 import ./samples { awkward_title, lamb, lamb_recipe, link_to, route_of_puzzle }
 import ./speaker { Speaker }
-import ./recipe
 
 with test_tabs, Speaker = SilentSpeaker {}
 

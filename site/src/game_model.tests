@@ -4,6 +4,7 @@ import ./helpers { dots, fragment_in, low_notes, make_move, moves_line, notes_of
 import ./listening { SilentSpeaker, tone_count, tones_played }
 import ./rings { Move }
 import ./speaker { Speaker }
+import ./music
 
 with test_tabs, Speaker = SilentSpeaker {}
 
@@ -37,8 +38,8 @@ type Place = u8 where it < 3
 
 // `mend` reverses the fragment that begins back to front, so that many runs pass through a win.
 type Step =
-  | turn(player: Player, is_clockwise: Bool)
-  | reverse(player: Player, place: Place)
+  | turn(player: music.Player, is_clockwise: Bool)
+  | reverse(player: music.Player, place: Place)
   | trade(outer: Place, inner: Place)
   | mend
   | undo
