@@ -46,7 +46,7 @@ test "nothing that's done at random breaks the page" {
   tab.run_random_steps(60)
 }
 
-test "nor does anything that's done at random in the editor, or on a handmade puzzle" {
+test "nothing that's done at random breaks the editor, or a handmade puzzle" {
   set_time_limit(5m)
   tab = open_tab(link_to(lamb_recipe("A", 3)))
   tab.set_frame_rate(10)

@@ -20,7 +20,7 @@ test "the page fits a small phone, and a laptop shows the whole game without scr
   }
 }
 
-test "so does a handmade puzzle with the widest title, and the list that has it" {
+test "a handmade puzzle with the widest title fits a laptop and a phone, as does its list" {
   tab = open_tab(link_to(lamb_recipe("W".repeat(40), 2)))
   tab.resize(1280, 720)
   for part in [".prompt", ".move-bar"] {

@@ -111,7 +111,7 @@ test "a drag of two steps or more round a ring turns it, however it then drifts 
   }
 }
 
-test "so does one of 30 degrees that then goes directly across" {
+test "a drag of 30 degrees round a ring turns it, though it then goes directly across" {
   (seat, own, other) = each((0, 305.0, 212.0), (4, 212.0, 305.0))
   start = geometry.pose_of(sample(), seat).angle
   round = List.filled_by(7, at => polar(start + 5.0 * F64(at), own))

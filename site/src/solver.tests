@@ -123,7 +123,9 @@ test "a numbered puzzle's hints are those that trying every seating gives" (numb
   expect shortest_route(rings, given.tune) == route_by_every_seating(rings, given.tune)
 }
 
-test "so are those of a tune in which many fragments are alike" (seed: u32) {
+test "where many fragments are alike, the hints are those that trying every seating gives" (
+  seed: u32,
+) {
   set_time_limit(120s)
   var rng = random.new(seed)
   symbols = ["3.", "3...", "3333.", "34..."][rng.below(4)]
