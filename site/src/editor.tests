@@ -59,6 +59,17 @@ test "a title stops at 40 characters, in any script" {
   expect tab.value("Title") == letter.repeat(40)
 }
 
+test "typing at the start of a full title drops its end" {
+  tab = open_tab("/")
+  open_editor(tab)
+  tab.type("Title", "Happy birthday to you, dear Grandma Rose")
+  for key in ["home", "shift+o", "h", "space"] { tab.press(key) }
+  expect tab.value("Title") == "Oh Happy birthday to you, dear Grandma R"
+  tab.reload()
+  open_editor(tab)
+  expect tab.value("Title") == "Oh Happy birthday to you, dear Grandma R"
+}
+
 test "a saved draft that's damaged gives an empty one" {
   high_notes = "\{\"notes\":[{"6,".repeat(31)}6]}"
   tab = open_with_saved("/", [

@@ -1,5 +1,5 @@
 import test_tabs { css, open_tab }
-import ./helpers { make_move, saved_wins, solve_first_puzzle }
+import ./helpers { make_move, moves_line, rings_shown, saved_wins, solve_first_puzzle }
 import ./listening { SilentSpeaker }
 import ./speaker { Speaker }
 
@@ -37,4 +37,20 @@ test "a hint, and having had help, stay with the puzzle that they were for" {
   expect tab.count(css(".is-hinted")) == 0
   solve_first_puzzle(tab)
   expect tab.has_text(css(".prompt"), "the fewest possible")
+}
+
+test "Undo takes back one step of a turn, and turning the rest back leaves no move to save" {
+  tab = open_tab("/?puzzle=12")
+  for _ in 0..4 { tab.press("w") }
+  expect moves_line(tab) == "1 move · par 6"
+  tab.click("Undo")
+  expect moves_line(tab) == "1 move · par 6"
+  three_steps_on = open_tab("/?puzzle=12", browser: "other")
+  make_move(three_steps_on, :turn(:outer, 3))
+  expect rings_shown(tab) == rings_shown(three_steps_on)
+
+  tab.reload()
+  for _ in 0..3 { tab.press("q") }
+  expect moves_line(tab) == "0 moves · par 6"
+  expect tab.stored(:local, "third-melody.bookmarks") == "[]"
 }

@@ -2,9 +2,9 @@
 import test_tabs { BrowserTab, css, open_tab, wait }
 import ./helpers { dots, fragment_in, low_notes, make_move, moves_line, notes_of, saved_wins }
 import ./listening { SilentSpeaker, tone_count, tones_played }
+import ./music { Player }
 import ./rings { Move }
 import ./speaker { Speaker }
-import ./music
 
 with test_tabs, Speaker = SilentSpeaker {}
 
@@ -38,8 +38,8 @@ type Place = u8 where it < 3
 
 // `mend` reverses the fragment that begins back to front, so that many runs pass through a win.
 type Step =
-  | turn(player: music.Player, is_clockwise: Bool)
-  | reverse(player: music.Player, place: Place)
+  | turn(player: Player, is_clockwise: Bool)
+  | reverse(player: Player, place: Place)
   | trade(outer: Place, inner: Place)
   | mend
   | undo

@@ -1,12 +1,13 @@
 // Which puzzle an address or Next puzzle opens, and what a damaged link shows.
 import test_tabs { css, open_tab, wait }
 import ./helpers {
-  all_that_is_saved, follow_hint, heading, low_notes, make_move, moves_line, notes_of,
+  all_that_is_saved, follow_hint, heading, hide_as, low_notes, make_move, moves_line, notes_of,
   open_with_saved, prompt, saved_wins, solve_first_puzzle, tune_to_find, win_handmade, wins_of,
+  write_tune,
 }
 import ./listening { SilentSpeaker, bars_played, tone_count }
-import ./recipe
-import ./samples { awkward_title, lamb, lamb_recipe, link_to, route_of_puzzle }
+import ./recipe { Recipe }
+import ./samples { awkward_title, heron_code, lamb, lamb_recipe, link_to, route_of_puzzle }
 import ./speaker { Speaker }
 
 with test_tabs, Speaker = SilentSpeaker {}
@@ -61,6 +62,17 @@ test "a link opens its puzzle, with its title and no number, and saves nothing" 
   expect saved_wins(tab) is none
 }
 
+test "a code comes before a number, even if it's damaged" {
+  address = "/?puzzle=500&handmade={heron_code}"
+  tab = open_tab(address)
+  expect heading(tab) == "Heron" and moves_line(tab) == "0 moves · par 1"
+  expect tab.address() == "/?handmade={heron_code}"
+  cut_short = address[..address.size - 1]
+  tab.visit(cut_short)
+  expect tab.is_visible("This link is damaged") and tab.count(css("#wheel")) == 0
+  expect tab.address() == cut_short
+}
+
 test "the next puzzle starts afresh, and plays its tune" {
   tab = open_tab("/")
   expect not tab.is_visible("Next puzzle")
@@ -103,10 +115,7 @@ test "a link that's damaged or forged says so, offers the list, and changes noth
   make_move(tab, :reverse(0))
   saved = all_that_is_saved(tab)
   changed = ["A", "#", "&", "%", "%ff", "+", "é"].map(it => "{link[..30]}{it}{link[31..]}")
-  forged = [
-    link_to(recipe.Recipe { ..honest, par: 3 }),
-    link_to(recipe.Recipe { ..honest, title: "" }),
-  ]
+  forged = [link_to(Recipe { ..honest, par: 3 }), link_to(Recipe { ..honest, title: "" })]
   for damaged in changed + forged + [link[..link.size - 1], "/?handmade="] {
     tab.visit(damaged)
     expect tab.is_visible("This link is damaged") and tab.count(css("#wheel")) == 0
@@ -144,4 +153,29 @@ test "a bad number is a damaged link, which opens nothing, saves nothing and kee
   expect tab.count(css(".tile[aria-current=true]")) == 0
   tab.click("Little Lamb")
   expect heading(tab) == "No. 1 Little Lamb" and tab.address() == "/?puzzle=1"
+}
+
+test "only digits count as a number, and a bare ?puzzle has none" {
+  address = each("/?puzzle", "/?puzzle=%2B5", "/?puzzle=5.0")
+  tab = open_tab(address)
+  expect tab.is_visible("This link is damaged") and tab.address() == address
+  expect all_that_is_saved(tab).is_empty()
+}
+
+test "a tune can be written, played and hidden from a damaged link's page" {
+  set_time_limit(2m)
+  tab = open_tab("/?puzzle=two")
+  for label in ["See the list of puzzles", "Make a puzzle"] { tab.click(label) }
+  write_tune(tab, lamb)
+  tab.click("Play the draft")
+  wait(100ms)
+  for pulse in 1..=4 {
+    expect tab.count(css(".column.is-sounding:nth-child({pulse})")) == 1
+    wait(115ms)
+  }
+
+  hide_as(tab, "A", 2)
+  expect moves_line(tab) == "0 moves · par 2" and tab.address().starts_with("/?handmade=")
+  tab.click("Puzzles")
+  expect tab.is_visible("A, par 2, yours")
 }

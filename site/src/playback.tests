@@ -1,5 +1,5 @@
 import test_tabs { BrowserTab, css, open_tab, role, wait }
-import ./helpers { make_move, solve_first_puzzle }
+import ./helpers { make_move, open_editor, solve_first_puzzle }
 import ./listening { SilentSpeaker, bars_played, times_played, tone_count, tones_played }
 import ./rings { Move }
 
@@ -111,6 +111,22 @@ test "a pause lasts through a move, and through a win" {
   solve_first_puzzle(tab)
   wait(3s)
   expect tone_count() == before and tab.count(css(".is-struck")) == 0
+}
+
+test "a pause lasts through a visit to the editor, unless the draft is played" {
+  tab = open_tab("/?puzzle=12")
+  for label in ["Play the rings", "Pause the rings"] { tab.click(label) }
+  open_editor(tab)
+  plays_draft = each(false, true)
+  if plays_draft {
+    for label in ["Play the draft", "Stop the draft"] { tab.click(label) }
+  }
+
+  tab.click("Close")
+  before = tone_count()
+  tab.press("w")
+  wait(1s)
+  expect tab.is_visible("Pause the rings") == plays_draft and (tone_count() > before) == plays_draft
 }
 
 test "someone who has paused isn't startled by the next puzzle" {

@@ -1,11 +1,11 @@
 // What the browser keeps of each puzzle, and how it's read back. See also two_tabs.tests.
 import test_tabs { BrowserTab, css, open_tab }
 import ./helpers {
-  heading, make_move, moves_line, notes_of, open_with_saved, prompt, saved_wins, solve_first_puzzle,
-  win_handmade, wins_of,
+  all_that_is_saved, composed_tiles, handmade_tiles, heading, make_move, moves_line, notes_of,
+  open_with_saved, prompt, saved_wins, solve_first_puzzle, win_handmade, wins_of,
 }
 import ./listening { SilentSpeaker }
-import ./samples { lamb_recipe, link_to, route_of_puzzle }
+import ./samples { aiko_code, heron_code, lamb_recipe, link_to, route_of_puzzle }
 import ./speaker { Speaker }
 
 with test_tabs, Speaker = SilentSpeaker {}
@@ -123,6 +123,35 @@ test "what was saved before there were links is kept" {
   expect tab.is_visible("Westminster, found with a star")
   tab.click("No. 500, Swallows on the Hill, unfinished")
   expect heading(tab) == "No. 500 Swallows on the Hill" and moves_line(tab) == "1 move · par 3"
+}
+
+test "wins, moves, links and By ear are all read back, and looking at them changes none" {
+  set_time_limit(2m)
+  heron =
+    `{"is_mine":true,"medal":"perfect","bookmark":{"moves":[{"trade":[0,4]}],"was_helped":false}}`
+  shelf = "\{\"records\":\{\"{aiko_code}\":\{},\"{heron_code}\":{heron}}}"
+  saved: List<(Str, Str)> = [
+    ("progress", `{"medals":[[1,"perfect"],[13,"found"]]}`),
+    ("bookmarks", `[[2,{"moves":[{"reverse":0}],"was_helped":true}]]`),
+    ("handmade", shelf),
+    ("by-ear", "true"),
+  ]
+
+  tab = open_with_saved("/", saved)
+  expect heading(tab) == "No. 2 Skipping Stones" and moves_line(tab) == "1 move · par 1"
+  expect tab.count(css("#wheel text")) == 0
+  tab.click("Puzzles")
+  expect tab.is_visible("1 of 12 found") and tab.count(css(".remove")) == 0
+  expect handmade_tiles(tab).size == 1 and composed_tiles(tab).size == 1
+  expect tab.is_visible("No. 13, Egrets by the Shore, found")
+  tab.click("Heron, par 1, found with a star")
+  expect heading(tab) == "Heron" and moves_line(tab) == "1 move · par 1"
+  expect all_that_is_saved(tab).size == saved.size
+  for (name, text) in saved { expect tab.stored(:local, "third-melody.{name}") == text }
+
+  for label in ["Puzzles", "Skipping Stones", "Start over"] { tab.click(label) }
+  make_move(tab, :reverse(1))
+  expect prompt(tab) == "There it is. Found in 1 move, with help."
 }
 
 test "saved moves are taken up only if they can be played, and leave the puzzle unsolved" {

@@ -12,6 +12,10 @@ pub const lamb = "5..4..3..4..5..5..5....."
 // Its characters mean something in an address or in HTML, or take several bytes.
 pub const awkward_title = "Für Aiko & 友 #1 <b>?"
 
+// These are the two links whose puzzles are written out in recipe.tests.
+pub const aiko_code = "AQEEGFUJC0QKCzMJC0QKC1UJC1UKC1UJCwkKC0bDvHIgQWlrbyAmIOWPiw.4fa60bd4"
+pub const heron_code = "AQEPIBEJDCIMCTMJDAkMCVUJDEQMCTMJIgkMCTMJDCIMCREJSGVyb24.caedeba6"
+
 pub fn lamb_recipe(title: Str, par: Par) -> Recipe {
   hider.hide(title, music.read_tune(lamb), par, 1) catch _ { panic("Lamb can be hidden") }
 }

@@ -95,6 +95,19 @@ test "Undo keeps what another tab has removed, hidden or played meanwhile" {
   expect peek_at_handmade(second) == handmade_tiles(first)
 }
 
+test "a removed puzzle that another tab plays comes first, and stays there after Undo" {
+  set_time_limit(2m)
+  first = open_tab("/")
+  links = hide_lambs(first, [("A", 4), ("B", 4), ("C", 4)])
+  second = open_tab(links[0])
+  for label in ["Puzzles", "Remove A, par 4"] { first.click(label) }
+  second.press("w")
+  expect handmade_tiles(first) == ["A par 4 unfinished", "C par 4 yours", "B par 4 yours"]
+  first.click(undo_button())
+  second.click("Start over")
+  expect handmade_tiles(first) == ["A par 4 yours", "C par 4 yours", "B par 4 yours"]
+}
+
 test "a Remove that another tab's win has overtaken leaves the win in the list" {
   tab = open_tab("/")
   code = hide_lambs(tab, [("A", 1)])[0].replace("/?handmade=", "")
