@@ -21,8 +21,8 @@ pub fn hide(title: Str, tune: [Bar?], par: Par, seed: Int) -> Recipe {
   claim (fails :all_one_players(:outer)) == (is_outers and not is_inners)
   claim (fails :all_one_players(:inner)) == (is_inners and not is_outers)
 
-  has_outer = puzzle.has_note_on(tune, parity: 0)
-  has_inner = puzzle.has_note_on(tune, parity: 1)
+  has_outer = music.has_note_for(tune, :outer)
+  has_inner = music.has_note_for(tune, :inner)
   if not has_outer and not has_inner { fail Refusal.no_notes }
   if not has_inner { fail Refusal.all_one_players(:outer) }
   if not has_outer { fail Refusal.all_one_players(:inner) }

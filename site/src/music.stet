@@ -15,6 +15,13 @@ pub table Player | title: Str {
 
 pub Player is Json
 
+// The players strike in turn, and the outer one has the top of the loop.
+pub fn player_on(pulse: Size) -> Player {
+  claim (result == :outer) == (pulse % 2 == 0)
+
+  if pulse % 2 == 0 { :outer } else { :inner }
+}
+
 pub data Stroke { player: Player, bar: Bar }
 
 // A tune is a loop with an entry for every pulse, which is none where it rests.
@@ -34,10 +41,9 @@ pub fn interlock(outer: [Bar], inner: [Bar]) -> List<Stroke> {
   claim alternates(result)
 
   List.filled_by(2 * outer.size, pulse => {
-    if pulse % 2 == 0 {
-      Stroke { player: :outer, bar: outer[pulse / 2] }
-    } else {
-      Stroke { player: :inner, bar: inner[pulse / 2] }
+    match player_on(pulse) {
+      :outer => Stroke { player: :outer, bar: outer[pulse / 2] }
+      :inner => Stroke { player: :inner, bar: inner[pulse / 2] }
     }
   })
 }
@@ -90,6 +96,17 @@ spec fn is_heard_as(stroke: Stroke, note: Bar?) -> Bool {
     some(bar) => bar == stroke.bar and bar < marked_bar
     none => stroke.bar >= marked_bar
   }
+}
+
+pub fn has_note_for(tune: [Bar?], player: Player) -> Bool {
+  claim result
+    == any pulse in 0..tune.size { player_on(pulse) == player and tune[pulse] is not none }
+
+  for pulse, note in tune {
+    if player_on(pulse) == player and note is not none { return true }
+  }
+
+  false
 }
 
 // Reads a tune such as "5..4..3.", in which a digit is a low bar and a dot is a rest.

@@ -2,7 +2,7 @@
 import widgets/list_keys
 import ./desk
 import ./draft { LowBar }
-import ./music { Player }
+import ./music
 import ./playback
 
 const low_bars: List<LowBar> = [5, 4, 3, 2, 1]
@@ -29,7 +29,7 @@ pub view NoteGrid() {
 
   <div class="grid of-{desk.tune.size}" role="toolbar" aria-label="Notes" on.keydown={steer(event)}>
     for pulse, note in desk.tune key pulse {
-      player = Player.all[pulse % 2]
+      player = music.player_on(pulse)
       <div class="column {player.name}" class.is-sounding={playback.draft_cursor == pulse}>
         <span aria-hidden="true"><b>{player.title[..1]}</b>"{pulse + 1}"</span>
         for row, bar in low_bars key row {

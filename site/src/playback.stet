@@ -56,7 +56,8 @@ fn sounding_bar() -> Bar? {
 pub fn aim_of(player: Player) -> Bar {
   if @sounding?.stroke is some(stroke) and stroke.player == player { return stroke.bar }
   pulse = if @sounding is some(beat) and not beat.is_tune() { beat.pulse } else { 0 }
-  game.strokes[(pulse + (pulse + Int(player)) % 2) % game.strokes.size].bar
+  their_pulse = if music.player_on(pulse) == player { pulse } else { pulse + 1 }
+  game.strokes[their_pulse % game.strokes.size].bar
 }
 
 // A note may have been moved to this pulse since it was played.

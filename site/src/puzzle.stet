@@ -45,7 +45,7 @@ pub fn Puzzle.new(take tune: Tune, answer: Rings, scramble: [Move]) -> Puzzle? {
   proof layout.reaches_itself(answer.layout())
   proof layout.moves_can_be_undone(answer.layout(), scramble, answer.layout())
   if music.produces(start.strokes(), tune) { return none }
-  if not (has_note_on(tune, parity: 0) and has_note_on(tune, parity: 1)) { return none }
+  if not (music.has_note_for(tune, :outer) and music.has_note_for(tune, :inner)) { return none }
   Puzzle { tune, start }
 }
 
@@ -63,23 +63,13 @@ pub fn Puzzle.from_start(take tune: Tune, take start: Rings, route: [Move]) -> P
     return none
   }
 
-  if not (has_note_on(tune, parity: 0) and has_note_on(tune, parity: 1)) { return none }
+  if not (music.has_note_for(tune, :outer) and music.has_note_for(tune, :inner)) { return none }
   Puzzle { tune, start }
 }
 
 spec fn is_one_sided(tune: [Bar?]) -> Bool {
   (every pulse, note in tune { pulse % 2 == 0 or note is none })
     or (every pulse, note in tune { pulse % 2 == 1 or note is none })
-}
-
-pub fn has_note_on(tune: [Bar?], parity: Int) -> Bool {
-  claim result == any pulse in 0..tune.size { pulse % 2 == parity and tune[pulse] is not none }
-
-  for pulse, note in tune {
-    if pulse % 2 == parity and note is not none { return true }
-  }
-
-  false
 }
 
 // Hides a tune by filling its rests from a repeating figure of high notes.

@@ -122,7 +122,7 @@ pub fn Rings.first_pulse(self, seat: Size) -> Size {
 }
 
 pub fn Rings.note_on(self, pulse: Size) -> NoteId {
-  player: Player = if pulse % 2 == 0 { :outer } else { :inner }
+  player = music.player_on(pulse)
   position = (pulse / 2 - @turn_of(player)).floor_mod(@beats())
   held = @fragments[Int(player) * @per_ring() + position / @fragment_size]
   at = position % @fragment_size
