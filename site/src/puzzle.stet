@@ -44,9 +44,7 @@ pub fn Puzzle.new(take tune: Tune, answer: Rings, scramble: [Move]) -> Puzzle? {
   start = answer.after(scramble)
   proof layout.reaches_itself(answer.layout())
   proof layout.moves_can_be_undone(answer.layout(), scramble, answer.layout())
-  if music.produces(start.strokes(), tune) { return none }
-  if not (music.has_note_for(tune, :outer) and music.has_note_for(tune, :inner)) { return none }
-  Puzzle { tune, start }
+  checked(tune, start)
 }
 
 // Returns none if the start plays the tune, or the route doesn't lead to it, or one player has it
@@ -59,10 +57,15 @@ pub fn Puzzle.from_start(take tune: Tune, take start: Rings, route: [Move]) -> P
   claim if result is some(made) { made.tune == tune and made.start == start }
 
   answer = start.after(route)
-  if music.produces(start.strokes(), tune) or not music.produces(answer.strokes(), tune) {
-    return none
-  }
+  if not music.produces(answer.strokes(), tune) { return none }
+  checked(tune, start)
+}
 
+// The caller knows an answer, and this checks the other rules.
+fn checked(take tune: Tune, take start: Rings) -> Puzzle? {
+  proved require tune.size == 2 * start.part_size() and can_be_solved(start.layout(), tune)
+
+  if music.produces(start.strokes(), tune) { return none }
   if not (music.has_note_for(tune, :outer) and music.has_note_for(tune, :inner)) { return none }
   Puzzle { tune, start }
 }
