@@ -14,6 +14,10 @@ const least_par = 3
 // Each is a loop's pulses, and the notes in one of its fragments.
 const shapes: List<(Size, Size)> = [(24, 3), (24, 4), (30, 3), (32, 4)]
 
+// A descant keeps to the top bars, since it's the gap above the tune that makes the ear hear two
+// voices.
+const descant_bars: List<Bar> = [9, 10, 11, 12]
+
 const subjects: List<Text> = [
   "Lanterns", "Egrets", "Footsteps", "Fireflies", "Paddles", "Weavers", "Voices", "Swallows",
 ]
@@ -27,7 +31,7 @@ pub fn song(number: Number) -> Song {
   var rng = random.new(number)
   title = draw_title(edit rng)
   loop {
-    made = draft(edit rng) else continue
+    made = draw_puzzle(edit rng) else continue
     if solver.par(made) >= least_par {
       return Song {
         title,
@@ -47,12 +51,18 @@ pub fn title_of(number: Number) -> Text {
 
 fn draw_title(edit rng: Rng) -> Text { "{pick(edit rng, subjects)} {pick(edit rng, settings)}" }
 
-fn draft(edit rng: Rng) -> Puzzle? {
+// Returns none if what was drawn breaks a rule.
+fn draw_puzzle(edit rng: Rng) -> Puzzle? {
   (pulse_count, fragment_size) = pick(edit rng, shapes)
   tune = call_and_answer(edit rng, pulse_count / 2)
-  descant: List<Bar> = List.filled_by(pick(edit rng, [6, 8]), _ => 9 + rng.below(4))
-  answer = puzzle.hide(tune, descant, fragment_size)
+  descant_size = pick(edit rng, [6, 8])
+  answer = puzzle.fill_rests(tune, draw_descant(edit rng, descant_size), fragment_size)
   Puzzle(tune, answer, scramble(edit rng, answer))
+}
+
+// A figure of high notes, to fill a tune's rests.
+pub fn draw_descant(edit rng: Rng, size: Size) -> List<Bar> {
+  List.filled_by(size, _ => pick(edit rng, descant_bars))
 }
 
 // Two phrases in one rhythm, of which the second comes home to do. Repeating the rhythm is what

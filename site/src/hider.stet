@@ -1,5 +1,6 @@
 // Hides a tune that a player has written, in a start that's as hard as they asked for.
 import random
+import ./composer
 import ./music { Bar, Player, Tune }
 import ./puzzle
 import ./recipe { Length, Par, Recipe }
@@ -28,8 +29,8 @@ pub fn hide(title: Str, tune: [Bar?], par: Par, seed: Int) -> Recipe {
   if not has_outer { fail Refusal.all_one_players(:inner) }
 
   var rng = random.new(seed)
-  descant: List<Bar> = List.filled_by(8, _ => 9 + rng.below(4))
-  answer = puzzle.hide(tune, descant, recipe.fragment_size(tune.size))
+  descant = composer.draw_descant(edit rng, 8)
+  answer = puzzle.fill_rests(tune, descant, recipe.fragment_size(tune.size))
   var moves = moves_of(answer)
   rng.shuffle(edit moves)
 

@@ -43,7 +43,7 @@ fn drawn_tune(seed: Int) -> Tune {
 }
 
 fn is_always_produced(tune: [Bar?]) -> Bool {
-  var rng = random.new(0), rings = puzzle.hide(tune, [9], if tune.size == 32 { 4 } else { 3 })
+  var rng = random.new(0), rings = puzzle.fill_rests(tune, [9], if tune.size == 32 { 4 } else { 3 })
   moves = moves_of(rings)
   for _ in 0..500 {
     rings.apply(moves[rng.below(moves.size)])

@@ -1,7 +1,7 @@
 import ./puzzle
 
 fn likeness(played: Str, tune: Str) -> Likeness {
-  Likeness(puzzle.hide(music.read_tune(played), [9], 1).strokes(), music.read_tune(tune))
+  Likeness(puzzle.fill_rests(music.read_tune(played), [9], 1).strokes(), music.read_tune(tune))
 }
 
 test "the tune is laid where most of it is sounding" {
@@ -17,7 +17,7 @@ test "a rest that matches isn't a note in place" {
 
 test "every note is in place just when the tune is produced" (seat: u8, steps: i8, outer: i8) {
   tune = music.read_tune("1..2.3..45..")
-  answer = puzzle.hide(tune, [9, 6], 2)
+  answer = puzzle.fill_rests(tune, [9, 6], 2)
   strokes = answer.after([:reverse(seat % 6), :turn(:inner, steps), :turn(:outer, outer)]).strokes()
   expect (Likeness(strokes, tune).found_count() == 5) == music.produces(strokes, tune)
 }

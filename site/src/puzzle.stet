@@ -75,8 +75,8 @@ spec fn is_one_sided(tune: [Bar?]) -> Bool {
     or (every pulse, note in tune { pulse % 2 == 1 or note is none })
 }
 
-// Hides a tune by filling its rests from a repeating figure of high notes.
-pub fn hide(tune: [Bar?], descant: [Bar], fragment_size: Size) -> Rings {
+// Rings that play the tune, with a repeating figure of high notes in its rests.
+pub fn fill_rests(tune: [Bar?], descant: [Bar], fragment_size: Size) -> Rings {
   Rings.cut(
     List.filled_by(tune.size, pulse => tune[pulse] else descant[pulse % descant.size]),
     fragment_size,

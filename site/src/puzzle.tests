@@ -1,10 +1,10 @@
 fn scrambled(notes: Str, scramble: [Move]) -> Puzzle? {
   tune = music.read_tune(notes)
-  Puzzle(tune, hide(tune, [9, 10, 11], 2), scramble)
+  Puzzle(tune, fill_rests(tune, [9, 10, 11], 2), scramble)
 }
 
 test "a tune's rests are filled from the descant" {
-  rings = hide(music.read_tune("1..2.3.."), [9, 10, 11], 2)
+  rings = fill_rests(music.read_tune("1..2.3.."), [9, 10, 11], 2)
   expect rings.strokes().map(stroke => Int(stroke.bar)) == [1, 10, 11, 2, 10, 3, 9, 10]
 }
 

@@ -38,7 +38,7 @@ test "every song can be solved, in the number of moves that it was written for" 
 test "the route works, and no shorter one does" (a: u8, b: u8, c: u8, d: u8, is_repetitive: Bool) {
   set_time_limit(120s)
   tune = music.read_tune(if is_repetitive { "1..1..2..1.." } else { "1.23..45.2.1" })
-  answer = puzzle.hide(tune, [9, 10], 2)
+  answer = puzzle.fill_rests(tune, [9, 10], 2)
   moves = every_move(answer)
   rings = answer.after([a, b, c, d].map(pick => moves[pick % moves.size]))
   route = route_of(rings, tune)
@@ -66,7 +66,7 @@ test "a swap within one ring takes three trades, and one within each takes four"
 }
 
 test "there's no route to a tune whose notes the rings don't have" {
-  rings = puzzle.hide(music.read_tune("1..2"), [9], 1)
+  rings = puzzle.fill_rests(music.read_tune("1..2"), [9], 1)
   expect shortest_route(rings, music.read_tune("1..3")) is none
 }
 
@@ -131,12 +131,12 @@ test "where many fragments are alike, the hints are those that trying every seat
   symbols = ["3.", "3...", "3333.", "34..."][rng.below(4)]
   tune =
     music.read_tune(List.filled_by(18, _ => "{Char(symbols[rng.below(symbols.size)])}").join(""))
-  rings = muddled(puzzle.hide(tune, [9, 10], 3), seed)
+  rings = muddled(puzzle.fill_rests(tune, [9, 10], 3), seed)
   expect shortest_route(rings, tune) == route_by_every_seating(rings, tune)
 }
 
 test "ten fragments that are nearly all alike are solved without trying every seating" {
   tune = music.read_tune(each("3..4" + ".".repeat(26), "33....".repeat(5), "3".repeat(28) + ".."))
-  rings = muddled(puzzle.hide(tune, [9, 10], 3), each(1..=10))
+  rings = muddled(puzzle.fill_rests(tune, [9, 10], 3), each(1..=10))
   expect music.produces(rings.after(route_of(rings, tune)).strokes(), tune)
 }

@@ -91,6 +91,6 @@ pub const songs: List<Song> = [
 // The songbook is a constant, so a puzzle that breaks a rule stops the build.
 fn written(notes: Str, descant: [Bar], fragment_size: Size, scramble: [Move]) -> Puzzle {
   tune = music.read_tune(notes)
-  Puzzle(tune, puzzle.hide(tune, descant, fragment_size), scramble)
+  Puzzle(tune, puzzle.fill_rests(tune, descant, fragment_size), scramble)
     else panic("{notes} begins solved, or belongs to one player")
 }
