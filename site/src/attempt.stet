@@ -9,27 +9,31 @@ import ./rings { Move, Rings }
 pub data Bookmark { moves: List<Move> = [], was_helped: Bool = false }
 pub Bookmark is Json
 
-// Follows a press that took one tab from `before` to `now`. Another tab may have saved these moves.
-pub fn Bookmark.follow(
-  edit self,
-  before: Attempt,
-  now: Attempt,
-  is_solved: Bool,
-  was_helped: Bool,
-) {
-  spec has_moved = now.rings != before.rings
-  claim if has_moved and is_solved { self == Bookmark {} }
-  claim if has_moved and not is_solved {
-    @moves == now.moves and @was_helped == (old @was_helped or was_helped)
+// What one press did in one tab, which may be nothing.
+pub data Change { before: Attempt, now: Attempt, is_solved: Bool, was_helped: Bool }
+
+// Brings what's saved up to date with one tab. Another tab may have saved these moves.
+pub fn Bookmark.follow(edit self, change: Change) {
+  spec has_moved = change.now.rings != change.before.rings
+  spec are_its_own = old @moves == change.before.moves
+
+  // These three are the branches below, in order.
+  claim if not has_moved {
+    self == Bookmark { ..old self, moves: if are_its_own { change.now.moves } else { old @moves } }
   }
 
-  claim if not has_moved and old @moves == before.moves { @moves == now.moves }
+  claim if has_moved and change.is_solved { self == Bookmark {} }
+  claim if has_moved and not change.is_solved {
+    @moves == change.now.moves and @was_helped == (old @was_helped or change.was_helped)
+  }
 
-  // A press that moves nothing costs no other tab its moves, and only a win makes up for a hint.
-  claim has_moved or @moves == old @moves or old @moves == before.moves
-  claim if not has_moved and now.moves == before.moves { self == old self }
-  claim if old @was_helped and not @was_helped { has_moved and is_solved }
+  // Whichever is taken, a press that moves nothing costs no other tab its moves, one that does
+  // nothing changes nothing, and only a win makes up for a hint.
+  claim has_moved or are_its_own or @moves == old @moves
+  claim if not has_moved and change.now.moves == change.before.moves { self == old self }
+  claim if old @was_helped and not @was_helped { has_moved and change.is_solved }
 
+  Change { before, now, is_solved, was_helped } = change
   if now.rings == before.rings {
     // Start over can clear moves that cancel out.
     if @moves == before.moves { @moves = now.moves }

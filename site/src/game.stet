@@ -3,7 +3,7 @@ import router
 import storage
 import extra/undo
 import ./address { Address }
-import ./attempt { Attempt, Bookmark }
+import ./attempt { Attempt, Bookmark, Change }
 import ./composer { Number }
 import ./likeness { Likeness }
 import ./music
@@ -172,8 +172,8 @@ fn settle(before: Attempt, hint: Move? = none) {
   @has_moved = true
   @hint = hint
   put_down()
-  (now, is_won, had_help) = (@attempt, @is_solved, @was_helped)
-  change_bookmark(it => it.follow(before, now, is_won, had_help))
+  change = Change { before, now: @attempt, is_solved: @is_solved, was_helped: @was_helped }
+  change_bookmark(it => it.follow(change))
 }
 
 pub fn ask_for_hint() {
