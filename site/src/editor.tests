@@ -91,7 +91,7 @@ test "the draft plays round and round in its own rhythm, until it's stopped or t
   // The first three tones were heard as the notes were placed.
   expect bars_played(from: 3).map(bar => "{bar}").join("") == "214".repeat(4)
   times = times_played(from: 3)
-  expect times[..4].map(time => (time - times[0]) / 115_000) == [0, 3, 5, 18]
+  expect times[..4].map(time => (time - times[0]) / 115ms) == [0, 3, 5, 18]
   expect tab.count(css(".is-sounding")) == 0
 }
 

@@ -7,9 +7,9 @@ pub data SilentSpeaker { delay: Duration = 0ms }
 pub SilentSpeaker is Speaker {
   fn wake(self) {}
 
-  fn play(self, _tone: Tone, _at: Int) -> Bool { true }
+  fn play(self, _tone: Tone, _at: Duration) -> Bool { true }
 
-  fn is_on_its_way(self, at: Int, now: Int) -> Bool { now < at + 1000 * @delay.ms() }
+  fn is_on_its_way(self, at: Duration, now: Duration) -> Bool { now < at + @delay }
 }
 
 // To hear only what follows some step, note this count first, and pass it as `from`.
@@ -23,7 +23,7 @@ pub fn bars_played(from: Size = 0) -> List<Int> {
   tones_played(from: from).map(tone => Int(tone.bar))
 }
 
-// When each tone was due, in microseconds.
-pub fn times_played(from: Size = 0) -> List<Int> {
+// When each tone was due.
+pub fn times_played(from: Size = 0) -> List<Duration> {
   Speaker.play.calls[from..].map(call => call.args.at)
 }

@@ -101,7 +101,7 @@ pub action strike(bar: Bar) {
   restart if running
 
   Speaker.wake()
-  _ = Speaker.play(Tone { bar }, Clock.monotonic_micros())
+  _ = Speaker.play(Tone { bar }, speaker.page_time())
   @struck_by_hand = bar
   await sleep(120ms)
   @struck_by_hand = none
@@ -120,24 +120,24 @@ task perform {
   if @mode != :rings { show_once_heard.stop() }
   if not @is_playing { return }
   Speaker.wake()
-  var due = 0, count = 0
+  var due = 0s, count = 0
   while @mode != :tune or count < tune_repeats * game.tune.size {
-    await sleep_until(due - 1000 * lead_time.ms())
+    await sleep_until(due - lead_time)
 
     // After a stall the music goes on from where it was, and doesn't rush to catch up. This comes
     // after the wait, since a stroke that was handed over late would land on top of the next.
-    if due <= Clock.monotonic_micros() { due = Clock.monotonic_micros() + 1000 * lead_time.ms() }
+    if due <= speaker.page_time() { due = speaker.page_time() + lead_time }
 
     // It also waits for audio that's held up, since skipping would put a player out of turn.
     beat = sound(count, due) else {
-      due += 1000 * score.pulse_time(@pace).ms()
+      due += score.pulse_time(@pace)
       continue
     }
 
     await sleep_until(due)
     show_once_heard(beat, due)
     @pace += (wanted_pace() - @pace).clamp(-pace_step, pace_step)
-    due += 1000 * score.pulse_time(@pace).ms()
+    due += score.pulse_time(@pace)
     count += 1
   }
 
@@ -146,20 +146,21 @@ task perform {
 }
 
 // Beats take their turns, so a change in the delay can't put them out of order.
-action show_once_heard(beat: Beat, due: Int) {
+action show_once_heard(beat: Beat, due: Duration) {
   queue if running
 
-  while Speaker.is_on_its_way(due, Clock.monotonic_micros()) { await sleep(picture_step) }
+  while Speaker.is_on_its_way(due, speaker.page_time()) { await sleep(picture_step) }
 
   @latest_heard = beat
 }
 
-fn sleep_until(time: Int) {
-  await sleep(Duration.from_ms(max(time - Clock.monotonic_micros(), 0) / 1000))
+// The browser's timers count whole milliseconds, and it's better to wake early than late.
+fn sleep_until(time: Duration) {
+  await sleep(max(time - speaker.page_time(), 0s).round_down(1ms))
 }
 
 // Hands one pulse's tones to the speaker, or returns none if it can't take them yet.
-fn sound(count: Int, due: Int) -> Beat? {
+fn sound(count: Int, due: Duration) -> Beat? {
   tune = if @mode == :draft { desk.tune } else { game.tune }
   pulse = count % tune.size
   if @mode != :rings {

@@ -12,7 +12,7 @@ fn bars(from: Size, count: Size) -> Text { tones(from, count).map(tone => "{tone
 // The milliseconds from each tone to the next.
 fn gaps(from: Size, count: Size) -> List<Int> {
   times = times_played(from: from)
-  List.filled_by(count, i => (times[i + 1] - times[i]) / 1000)
+  List.filled_by(count, i => (times[i + 1] - times[i]).ms())
 }
 
 const first_loop = "5 11 11 9 10 9 3 11 11 9 10 4 5 11 11 9 10 4 5 11 11 9 10 5"
@@ -265,7 +265,7 @@ data BalkySpeaker { at_first: Int, pattern: Int }
 BalkySpeaker is Speaker {
   fn wake(self) {}
 
-  fn play(edit self, _tone: Tone, _at: Int) -> Bool {
+  fn play(edit self, _tone: Tone, _at: Duration) -> Bool {
     if @at_first > 0 {
       @at_first -= 1
       return true
@@ -276,7 +276,7 @@ BalkySpeaker is Speaker {
     not is_refused
   }
 
-  fn is_on_its_way(self, _at: Int, _now: Int) -> Bool { false }
+  fn is_on_its_way(self, _at: Duration, _now: Duration) -> Bool { false }
 }
 
 // The patterns fall on the first note, on the end of the rings' loop, and on the end of the tune.

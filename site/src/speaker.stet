@@ -9,22 +9,25 @@ pub port Speaker {
   // Gets ready to play. Some browsers allow that only during a click or a key press.
   wake()
 
-  // `at` is in microseconds on the monotonic clock. A time that has passed means at once.
+  // `at` is a `page_time`, and one that has passed means at once.
   // Returns false, and plays nothing, if the audio is held up.
-  play(tone: Tone, at: Int) -> Bool
+  play(tone: Tone, at: Duration) -> Bool
 
   // Whether the browser reckons that the listener has yet to hear what was due `at` a past time.
-  is_on_its_way(at: Int, now: Int) -> Bool
+  is_on_its_way(at: Duration, now: Duration) -> Bool
 }
+
+// The monotonic clock, as a Duration, since a MonotonicTime can't be passed to a test's Speaker.
+pub fn page_time() -> Duration { Clock.monotonic_micros() * 1us }
 
 pub data WebAudio {}
 
 pub WebAudio is Speaker {
   fn wake(self) { wake_instrument() }
 
-  fn play(self, tone: Tone, at: Int) -> Bool { schedule(tone, at) }
+  fn play(self, tone: Tone, at: Duration) -> Bool { schedule(tone, at) }
 
-  fn is_on_its_way(self, at: Int, now: Int) -> Bool { is_unheard(at, now) }
+  fn is_on_its_way(self, at: Duration, now: Duration) -> Bool { is_unheard(at, now) }
 }
 
 data Instrument { context: AudioContext, bars: List<AudioBuffer>, room: GainNode }
@@ -80,7 +83,7 @@ fn buffer_of(context: AudioContext, channels: [List<F32>]) -> AudioBuffer {
   buffer
 }
 
-fn schedule(tone: Tone, at: Int) -> Bool {
+fn schedule(tone: Tone, at: Duration) -> Bool {
   // A browser that has no sound holds nothing up.
   Instrument { context, bars, room } = @instrument else return true
   start = audio_time(context, at) else return false
@@ -96,24 +99,24 @@ fn schedule(tone: Tone, at: Int) -> Bool {
 }
 
 // In seconds on the audio clock, or none if the audio is held up.
-fn audio_time(context: AudioContext, at: Int) -> F64? {
-  now = read_clocks(context, Clock.monotonic_micros())
-  if at <= now.page { return context.current_time }
+fn audio_time(context: AudioContext, at: Duration) -> F64? {
+  now = read_clocks(context, page_time())
+  if at.micros() <= now.page { return context.current_time }
 
   // A stopped context would save up its notes, and play them all at once when it started.
   if context.state != :running { return none }
-  F64(try @clock.book(at, now)) / 1e6
+  F64(try @clock.book(at.micros(), now)) / 1e6
 }
 
-fn is_unheard(at: Int, now: Int) -> Bool {
+fn is_unheard(at: Duration, now: Duration) -> Bool {
   context = @instrument?.context else return false
-  @clock.is_on_its_way(at, read_clocks(context, now))
+  @clock.is_on_its_way(at.micros(), read_clocks(context, now))
 }
 
-fn read_clocks(context: AudioContext, page: Int) -> Reading {
+fn read_clocks(context: AudioContext, now: Duration) -> Reading {
   reports_delay = context.supports("outputLatency") and context.output_latency > 0.0
   Reading {
-    page,
+    page: now.micros(),
     audio: micros(context.current_time),
     block: micros(context.base_latency),
     delay: if reports_delay { micros(context.output_latency) } else { 0 },
