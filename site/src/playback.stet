@@ -12,6 +12,7 @@ const lead_time = 80ms
 // The speakers' delay can change at any time, so the picture asks this often whether to go on.
 const picture_step = 5ms
 const tune_repeats = 2
+const rest_after_tune = 600ms
 const encore_repeats = 2
 
 // A change of speed takes twelve pulses, which lets a listener follow the voices as they regroup.
@@ -20,11 +21,11 @@ const pace_step = 1.0 / 12.0
 // Nothing plays in `waiting` or `paused`, but a move ends only the first.
 pub type Mode = waiting | paused | tune | rings | draft
 
-// `count` goes on rising as the loop repeats. `stroke` is none if no player is heard, and `note` is
-// none in a tune, which comes from no fragment.
-pub data Beat { count: Int, pulse: Size, stroke: Stroke?, note: NoteId? }
+// One pulse of whatever is being played.
+type Beat = tune(pulse: Size) | draft(pulse: Size) | rings(RingsBeat)
 
-pub fn Beat.is_tune(self) -> Bool { @note is none }
+// `count` goes on rising as the loop repeats, and `stroke` is none if its player isn't listened to.
+pub data RingsBeat { count: Int, pulse: Size, stroke: Stroke?, note: NoteId }
 
 pub var mode = Mode.waiting
 pub var is_slow = false
@@ -35,9 +36,9 @@ var struck_by_hand: Bar? = none
 // The beat that the listener is hearing, which may be some way behind the one that's being played.
 var latest_heard: Beat? = none
 
-// The editor's draft marks nothing of the puzzle that's open.
-pub live sounding = if @mode == :draft { none } else { @latest_heard }
-pub live draft_cursor = if @mode == :draft { @latest_heard?.pulse } else { none }
+pub live tune_cursor: Size? = if @latest_heard is some(:tune(pulse)) { pulse } else { none }
+pub live draft_cursor: Size? = if @latest_heard is some(:draft(pulse)) { pulse } else { none }
+pub live sounding: RingsBeat? = if @latest_heard is some(:rings(beat)) { beat } else { none }
 
 // For this many more pulses, a third player picks out the tune that has just been found.
 var encore_left = 0
@@ -48,14 +49,13 @@ pub live is_encore = @mode == :rings and @encore_left > 0
 pub live ringing_bar = @struck_by_hand else sounding_bar()
 
 fn sounding_bar() -> Bar? {
-  beat = try @sounding
-  if beat.is_tune() { try game.tune.get(beat.pulse) } else { beat.stroke?.bar }
+  if @tune_cursor is some(pulse) { try game.tune.get(pulse) } else { @sounding?.stroke?.bar }
 }
 
 // The bar that a player is striking, or else the one that they'll strike next.
 pub fn aim_of(player: Player) -> Bar {
   if @sounding?.stroke is some(stroke) and stroke.player == player { return stroke.bar }
-  pulse = if @sounding is some(beat) and not beat.is_tune() { beat.pulse } else { 0 }
+  pulse = @sounding?.pulse else 0
   their_pulse = if music.player_on(pulse) == player { pulse } else { pulse + 1 }
   game.strokes[their_pulse % game.strokes.size].bar
 }
@@ -128,20 +128,20 @@ task perform {
     // after the wait, since a stroke that was handed over late would land on top of the next.
     if due <= speaker.page_time() { due = speaker.page_time() + lead_time }
 
-    // It also waits for audio that's held up, since skipping would put a player out of turn.
-    beat = sound(count, due) else {
-      due += score.pulse_time(@pace)
-      continue
+    // If the audio is held up, the same beat is tried a pulse later, since skipping it would put a
+    // player out of turn.
+    if sound(count, due) is some(beat) {
+      await sleep_until(due)
+      show_once_heard(beat, due)
+      @pace += (wanted_pace() - @pace).clamp(-pace_step, pace_step)
+      count += 1
     }
 
-    await sleep_until(due)
-    show_once_heard(beat, due)
-    @pace += (wanted_pace() - @pace).clamp(-pace_step, pace_step)
     due += score.pulse_time(@pace)
-    count += 1
   }
 
-  await sleep(600ms)
+  // Only the tune comes to an end.
+  await sleep(rest_after_tune)
   @mode = :rings
 }
 
@@ -159,27 +159,43 @@ fn sleep_until(time: Duration) {
   await sleep(max(time - speaker.page_time(), 0s).round_down(1ms))
 }
 
-// Hands one pulse's tones to the speaker, or returns none if it can't take them yet.
+// Hands one beat's tones to the speaker. Like those below, it returns none if the speaker can't
+// take them yet.
 fn sound(count: Int, due: Duration) -> Beat? {
-  tune = if @mode == :draft { desk.tune } else { game.tune }
-  pulse = count % tune.size
-  if @mode != :rings {
-    if tune[pulse] is some(bar) and not Speaker.play(Tone { bar }, due) { return none }
-    return Beat { count, pulse, stroke: none, note: none }
+  match @mode {
+    :tune => :tune(try sound_melody(game.tune, count, due))
+    :draft => :draft(try sound_melody(desk.tune, count, due))
+    :rings => :rings(try sound_rings(count, due))
+    :waiting | :paused => panic("a performance stops when its mode changes")
   }
+}
 
+// Returns the pulse that it has reached.
+fn sound_melody(melody: [Bar?], count: Int, due: Duration) -> Size? {
+  pulse = count % melody.size
+  if melody[pulse] is some(bar) and not Speaker.play(Tone { bar }, due) { return none }
+  pulse
+}
+
+fn sound_rings(count: Int, due: Duration) -> RingsBeat? {
+  pulse = count % game.strokes.size
   stroke = game.strokes[pulse]
-  is_doubled = @encore_left > 0 and music.is_low(stroke.bar)
   is_heard = @focus.includes(stroke)
-  if is_doubled and not Speaker.play(Tone { bar: stroke.bar, octaves_up: 2 }, due) { return none }
+  if third_player_tone(stroke) is some(tone) and not Speaker.play(tone, due) { return none }
   if is_heard and not Speaker.play(score.tone_of(stroke, @pace), due) { return none }
   if @encore_left > 0 { @encore_left -= 1 }
-  Beat {
+  RingsBeat {
     count,
     pulse,
     stroke: if is_heard { stroke } else { none },
     note: game.rings.note_on(pulse),
   }
+}
+
+// On a real amadinda, a third player doubles the hidden tune two octaves up.
+fn third_player_tone(stroke: Stroke) -> Tone? {
+  if @encore_left == 0 or not music.is_low(stroke.bar) { return none }
+  Tone { bar: stroke.bar, octaves_up: 2 }
 }
 
 // Whoever moves a ring wants to hear what it did, unless they've asked for quiet.
@@ -189,7 +205,7 @@ task follow_moves {
   if (game.has_moved or game.trial is not none) and @mode != :paused { @mode = :rings }
 }
 
-// On a real amadinda, a third player doubles the hidden tune two octaves up.
+// A win brings in the third player, with both the others at full speed.
 task celebrate {
   restart on game.is_solved
 

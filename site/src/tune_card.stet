@@ -58,7 +58,7 @@ view Roll() {
     }
     for pulse, note in game.tune key pulse {
       x = 12.0 + (roll_width - 24.0) * F64(pulse) / F64(game.tune.size - 1)
-      if playback.sounding is some(beat) and beat.is_tune() and beat.pulse == pulse {
+      if playback.tune_cursor == pulse {
         <rect class="cursor" x={x - 12.0} y="0" width="24" height="96" rx="8"/>
       }
       <circle class="pulse" cx={x} cy="92" r="1.5"/>

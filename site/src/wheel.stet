@@ -29,8 +29,6 @@ pub view Wheel() {
 view Playhead() {
   beat = playback.sounding else return
 
-  if beat.is_tune() { return }
-
   <g class="playhead" style.rotate="{geometry.pulse_angle(beat.count, game.tune.size)}deg">
     <line y1="-66" y2="-352"/>
     <path d="M -7 -364 H 7 L 0 -351 Z"/>
