@@ -1,25 +1,33 @@
 // How an address names a puzzle.
+import router
 import ./composer { Number }
 import ./recipe { Recipe }
 import ./songbook { Song }
 
-pub type Address = numbered(Number) | handmade(code: Text) | misnumbered(text: Text)
+pub type Address = numbered(Number) | handmade(code: Text)
 
-// Reads what follows `handmade=` and `puzzle=`. Returns none if the address names no puzzle.
-pub fn Address.read(code: Str?, digits: Str?) -> Address? {
-  claim (result is none) == (code is none and digits is none)
-  claim if code is some(text) { result is some(:handmade(named)) and named == text }
+// What the browser's address asks for. Whether a code is damaged is left to `Address.song`.
+pub type Request = no_puzzle | puzzle(Address) | bad_number
+
+pub fn Request.current() -> Request {
+  Request.read(router.query("handmade"), router.query("puzzle"))
+}
+
+// Reads what follows `handmade=` and `puzzle=`.
+fn Request.read(code: Str?, digits: Str?) -> Request {
+  claim (result == :no_puzzle) == (code is none and digits is none)
+  claim if code is some(text) { result is :puzzle(:handmade(named)) and named == text }
 
   // A numbered puzzle is opened by its own number, and by nothing else.
   claim every number: Number {
-    (result == some(:numbered(number)))
+    (result == :puzzle(:numbered(number)))
       == (code is none and digits is some(text) and text.bytes.parse_digits(10) == some(number))
   }
 
-  if code is some(text) { return :handmade(text) }
-  written = try digits
-  parsed = written.bytes.parse_digits(10) else return :misnumbered(written)
-  :numbered(Number.of(parsed) else return :misnumbered(written))
+  if code is some(text) { return :puzzle(:handmade(text)) }
+  written = digits else return :no_puzzle
+  parsed = written.bytes.parse_digits(10) else return :bad_number
+  :puzzle(:numbered(Number.of(parsed) else return :bad_number))
 }
 
 // Returns none for a link that's damaged or forged.
@@ -34,7 +42,6 @@ pub fn Address.song(self) -> Song? {
         puzzle: try written.puzzle(),
       }
     }
-    :misnumbered(_) => none
   }
 }
 
@@ -42,6 +49,5 @@ pub fn Address.query(self) -> Href {
   match self {
     :numbered(number) => "?puzzle={number}"
     :handmade(code) => "?handmade={code}"
-    :misnumbered(text) => "?puzzle={text}"
   }
 }

@@ -65,7 +65,7 @@ view Board() {
     <section class="intro">
       <h2>
         match game.address {
-          :numbered(number) => { <small>"No. {number}"</small>" {game.song.title}" }
+          some(:numbered(number)) => { <small>"No. {number}"</small>" {game.song.title}" }
           else => <bdi>{game.song.title}</bdi>
         }
       </h2>

@@ -2,7 +2,7 @@
 import router
 import storage
 import extra/undo
-import ./address { Address }
+import ./address { Address, Request }
 import ./attempt { Attempt, Bookmark, Change }
 import ./composer { Number }
 import ./likeness { Likeness }
@@ -12,21 +12,31 @@ import ./recipe { Par, Recipe }
 import ./rings { Move }
 import ./shelf { Shelf }
 import ./solver
-import ./songbook
+import ./songbook { Song }
 
 live bookmarks = storage.slot("third-melody.bookmarks", Map<Int, Bookmark>())
 live progress = storage.slot("third-melody.progress", Progress())
 live handmade = storage.slot("third-melody.handmade", Shelf())
 live by_ear = storage.slot("third-melody.by-ear", false)
 
-pub var address: Address = address_asked_for() else :numbered(@progress.value.first_unsolved())
-live song_at_address = @address.song()
-pub live is_damaged = @song_at_address is none
+// This is none if `puzzle=` has a bad number.
+pub var address: Address? = match Request.current() {
+  :no_puzzle => :numbered(@progress.value.first_unsolved())
+  :puzzle(asked) => asked
+  :bad_number => none
+}
 
-// A damaged link has no song, so one stands in that's never shown or played.
-pub live song = @song_at_address else songbook.songs[0]
+live song_at_address = @address?.song()
 
-var attempt = Attempt.resume(@song.puzzle, bookmark().moves)
+data OpenPuzzle { address: Address, song: Song, attempt: Attempt, was_helped: Bool }
+
+var open_puzzle: OpenPuzzle? = resume()
+
+// A damaged link opens no puzzle. The board isn't drawn then, and any task that reads the puzzle
+// has to wait until this is false.
+pub live is_damaged = @open_puzzle is none
+live current = @open_puzzle else panic("a damaged link has no puzzle")
+
 var history = undo.History<Attempt>.new()
 
 // The seat of the fragment that has been picked up, to be reversed or traded.
@@ -39,17 +49,15 @@ pub var trial: Move? = none
 pub var has_moved = false
 
 pub var hint: Move? = none
-pub var was_helped = bookmark().was_helped
 
 // The par that was asked for, if the puzzle has just been hidden and came out easier.
 pub var missed_par: Par? = none
 
+pub live song = @current.song
+pub live was_helped = @current.was_helped
 pub live tune = @song.puzzle.tune
-
-pub live par =
-  (solver.shortest_route(@song.puzzle.start, @tune) else panic("every puzzle has an answer")).size
-
-pub live settled_rings = @attempt.rings
+pub live par = solver.par(@song.puzzle)
+pub live settled_rings = @current.attempt.rings
 pub live rings = if @trial is some(move) { @settled_rings.after([move]) } else { @settled_rings }
 pub live strokes = @rings.strokes()
 pub live likeness = Likeness(@strokes, @tune)
@@ -58,7 +66,7 @@ pub live is_by_ear = @by_ear.value
 
 // Playing by ear keeps every written note out of sight until the tune is found.
 pub live is_veiled = @is_by_ear and not @is_solved
-pub live move_count = @attempt.moves.size
+pub live move_count = @current.attempt.moves.size
 pub live can_undo = @history.can_undo()
 pub live can_redo = @history.can_redo()
 
@@ -73,21 +81,16 @@ pub fn medal(puzzle_number: Int) -> Medal? { @progress.value.medal(puzzle_number
 
 pub fn set_by_ear(is_on: Bool) { @by_ear.set(is_on) }
 
-fn address_asked_for() -> Address? {
-  Address.read(router.query("handmade"), router.query("puzzle"))
-}
-
-fn bookmark() -> Bookmark {
-  match @address {
+fn bookmark(address: Address) -> Bookmark {
+  match address {
     :numbered(number) => @bookmarks.value.get(number) else Bookmark {}
     :handmade(code) => @handmade.value.record(code).bookmark
-    :misnumbered(_) => Bookmark {}
   }
 }
 
 // Changes the newest that's saved, which may be another tab's.
 fn change_bookmark(change: pure fn(edit Bookmark)) {
-  match @address {
+  match @current.address {
     :numbered(number) => @bookmarks.change(it => {
       change(edit it.get_or_insert(number, Bookmark {}))
       if it.get(number) == Bookmark {} { _ = it.swap_remove(number) }
@@ -97,18 +100,28 @@ fn change_bookmark(change: pure fn(edit Bookmark)) {
       change(edit place)
       it.mark(code, place)
     })
-    :misnumbered(_) => panic("a damaged link can't be played")
   }
 }
 
-pub fn open(chosen: Address) {
-  @address = chosen
-  @attempt = Attempt.resume(@song.puzzle, bookmark().moves)
+// Takes up the puzzle at the address where it was left.
+fn resume() -> OpenPuzzle? {
+  (at, found) = (try @address, try @song_at_address)
+  left = bookmark(at)
+  OpenPuzzle {
+    address: at,
+    song: found,
+    attempt: Attempt.resume(found.puzzle, left.moves),
+    was_helped: left.was_helped,
+  }
+}
+
+pub fn open(address: Address?) {
+  @address = address
+  @open_puzzle = resume()
   @history.clear()
   @has_moved = false
   @missed_par = none
   @hint = none
-  @was_helped = bookmark().was_helped
   put_down()
 }
 
@@ -116,7 +129,7 @@ pub fn open(chosen: Address) {
 pub fn open_own(made: Recipe, asked: Par) {
   code = made.code()
   @handmade.change(it => it.adopt(code))
-  open(:handmade(code))
+  open(Address.handmade(code))
   if made.par < asked { @missed_par = asked }
 }
 
@@ -128,14 +141,18 @@ pub fn restore_own(code: Str) { @handmade.change(it => it.restore(code)) }
 task keep_address {
   restart on @address
 
-  if not @is_damaged { router.replace(@address.query()) }
+  if not @is_damaged and @address is some(address) { router.replace(address.query()) }
 }
 
 // Entries in the history that once differed only by a # share one page.
 task follow_address {
   restart on router.url
 
-  if address_asked_for() is some(asked) and asked != @address { open(asked) }
+  match Request.current() {
+    :no_puzzle => {}
+    :puzzle(asked) => if @address != asked { open(asked) }
+    :bad_number => open(none)
+  }
 }
 
 // Back and Forward can wake the page with its vars as they were, however much has been saved since.
@@ -150,39 +167,61 @@ task reopen_on_waking {
 }
 
 pub fn open_next() {
-  open(:numbered(match @address {
+  open(Address.numbered(match @current.address {
     :numbered(number) => Number.of(number + 1) else 1
-    :handmade(_) | :misnumbered(_) => @progress.value.first_unsolved()
+    :handmade(_) => @progress.value.first_unsolved()
   }))
 }
 
 pub fn play(move: Move) {
-  before = @attempt
-  @history.change(edit @attempt, it => it.play(move))
-
-  // The win is saved before the bookmark is cleared, so a handmade puzzle keeps its place in the
-  // list.
-  if @is_solved { record_win() }
-  settle(before, hint: if @is_solved { none } else { hint_after(move) })
+  var attempt = @current.attempt
+  @history.change(edit attempt, it => it.play(move))
+  settle(attempt, played: move)
 }
 
-// Follows every press that may have changed the attempt. A win clears the bookmark, so the puzzle
-// can be played again for a star.
-fn settle(before: Attempt, hint: Move? = none) {
+pub fn undo_move() {
+  var attempt = @current.attempt
+  @history.undo(edit attempt)
+  settle(attempt)
+}
+
+pub fn redo_move() {
+  var attempt = @current.attempt
+  @history.redo(edit attempt)
+  settle(attempt)
+}
+
+pub fn start_over() {
+  var attempt = @current.attempt
+  @history.change(edit attempt, it => it.start_over())
+  settle(attempt)
+}
+
+// Follows every press that may have changed the attempt. Only a move that's `played` can earn a win
+// or keep a hint.
+fn settle(take now: Attempt, played: Move? = none) {
+  before = @current.attempt
+  @open_puzzle = OpenPuzzle { ..@current, attempt: now }
   @has_moved = true
-  @hint = hint
+  @hint = if played is some(move) and not @is_solved { hint_after(move) } else { none }
   put_down()
-  change = Change { before, now: @attempt, is_solved: @is_solved, was_helped: @was_helped }
+
+  // A win clears the bookmark, so the puzzle can be played again for a star. The win is saved
+  // first, so a handmade puzzle keeps its place in the list.
+  if played is not none and @is_solved { record_win() }
+  change = Change { before, now, is_solved: @is_solved, was_helped: @was_helped }
   change_bookmark(it => it.follow(change))
 }
 
 pub fn ask_for_hint() {
   if @is_solved { return }
   @hint = solver.shortest_route(@settled_rings, @tune)?.first()
-  @was_helped = true
+  count_help()
   put_down()
   change_bookmark(it => it.was_helped = true)
 }
+
+fn count_help() { @open_puzzle = OpenPuzzle { ..@current, was_helped: true } }
 
 // A hint to turn counts down as the ring is turned. Any other move uses the hint up.
 fn hint_after(move: Move) -> Move? {
@@ -204,12 +243,11 @@ pub fn is_hinted(seat: Size) -> Bool {
 
 fn record_win() {
   // The hint may have been taken in another tab.
-  if bookmark().was_helped { @was_helped = true }
+  if bookmark(@current.address).was_helped { count_help() }
   earned: Medal = if @move_count == @par and not @was_helped { :perfect } else { :found }
-  match @address {
+  match @current.address {
     :numbered(number) => @progress.change(it => it.award(number, earned))
     :handmade(code) => @handmade.change(it => it.award(code, earned))
-    :misnumbered(_) => panic("a damaged link can't be played")
   }
 }
 
@@ -235,22 +273,4 @@ pub fn put_down() {
 
 pub fn reverse_picked() {
   if @picked is some(seat) { play(:reverse(seat)) }
-}
-
-pub fn undo_move() {
-  before = @attempt
-  @history.undo(edit @attempt)
-  settle(before)
-}
-
-pub fn redo_move() {
-  before = @attempt
-  @history.redo(edit @attempt)
-  settle(before)
-}
-
-pub fn start_over() {
-  before = @attempt
-  @history.change(edit @attempt, it => it.start_over())
-  settle(before)
 }

@@ -60,7 +60,7 @@ fn abandon() {
 
 // A key can change the rings in the middle of a drag, which then has nothing to hold on to.
 task abandon_stale_drag {
-  restart on game.settled_rings
+  restart on if game.is_damaged { none } else { some(game.settled_rings) }
 
   @drag.stop()
   abandon()
@@ -85,7 +85,7 @@ fn destination_of(id: Int) -> Pose {
 }
 
 task glide {
-  run while @poses != @destinations
+  run while not game.is_damaged and @poses != @destinations
 
   if Window.matches_media("(prefers-reduced-motion: reduce)") {
     @poses = @destinations

@@ -179,3 +179,18 @@ test "a tune can be written, played and hidden from a damaged link's page" {
   tab.click("Puzzles")
   expect tab.is_visible("A, par 2, yours")
 }
+
+test "going Back to a damaged link on the same page shows and plays nothing" {
+  set_time_limit(2m)
+  tab = open_tab("/?puzzle={each("two", "2&handmade=AQ")}")
+  tab.visit("{tab.address()}#top")
+  for label in ["See the list of puzzles", "The Ferry", "Play the rings"] { tab.click(label) }
+  wait(1s)
+  tab.back()
+  before = tone_count()
+  wait(1s)
+  expect tab.is_visible("This link is damaged") and before > 0 and tone_count() == before
+  tab.forward()
+  wait(1s)
+  expect heading(tab) == "No. 3 The Ferry" and tone_count() > before
+}

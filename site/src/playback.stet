@@ -118,7 +118,7 @@ task perform {
 
   // The tune's end may be on its way as the rings come in. A new puzzle never begins with those.
   if @mode != :rings { show_once_heard.stop() }
-  if not @is_playing { return }
+  if not @is_playing or (game.is_damaged and @mode != :draft) { return }
   Speaker.wake()
   var due = 0s, count = 0
   while @mode != :tune or count < tune_repeats * game.tune.size {
@@ -200,6 +200,7 @@ fn third_player_tone(stroke: Stroke) -> Tone? {
 
 // Whoever moves a ring wants to hear what it did, unless they've asked for quiet.
 task follow_moves {
+  run while not game.is_damaged
   restart on game.rings
 
   if (game.has_moved or game.trial is not none) and @mode != :paused { @mode = :rings }
@@ -207,6 +208,7 @@ task follow_moves {
 
 // A win brings in the third player, with both the others at full speed.
 task celebrate {
+  run while not game.is_damaged
   restart on game.is_solved
 
   @encore_left = 0
