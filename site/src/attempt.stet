@@ -9,6 +9,13 @@ import ./rings { Move, Rings }
 pub data Bookmark { moves: List<Move> = [], was_helped: Bool = false }
 pub Bookmark is Json
 
+// A hint alone is enough, since it has to be remembered.
+pub fn Bookmark.is_unfinished(self) -> Bool {
+  claim result == (not @moves.is_empty() or @was_helped)
+
+  self != Bookmark {}
+}
+
 // What one press did in one tab, which may be nothing.
 pub data Change { before: Attempt, now: Attempt, is_solved: Bool, was_helped: Bool }
 

@@ -3,25 +3,21 @@ import router
 import storage
 import extra/undo
 import ./address { Address, Request }
-import ./attempt { Attempt, Bookmark, Change }
+import ./attempt { Attempt, Change }
 import ./composer { Number }
 import ./likeness { Likeness }
 import ./music
-import ./progress { Medal, Progress }
 import ./recipe { Par, Recipe }
+import ./records
 import ./rings { Move }
-import ./shelf { Shelf }
 import ./solver
 import ./songbook { Song }
 
-live bookmarks = storage.slot("third-melody.bookmarks", Map<Int, Bookmark>())
-live progress = storage.slot("third-melody.progress", Progress())
-live handmade = storage.slot("third-melody.handmade", Shelf())
 live by_ear = storage.slot("third-melody.by-ear", false)
 
 // This is none if `puzzle=` has a bad number.
 pub var address: Address? = match Request.current() {
-  :no_puzzle => :numbered(@progress.value.first_unsolved())
+  :no_puzzle => :numbered(records.first_unsolved())
   :puzzle(asked) => asked
   :bad_number => none
 }
@@ -70,43 +66,12 @@ pub live move_count = @current.attempt.moves.size
 pub live can_undo = @history.can_undo()
 pub live can_redo = @history.can_redo()
 
-pub live played_compositions = @progress.value.played_after(
-  songbook.songs.size,
-  @bookmarks.value.keys().filter(key => @bookmarks.value.get(key) != Bookmark {}),
-)
-
-pub live shelf = @handmade.value
-
-pub fn medal(puzzle_number: Int) -> Medal? { @progress.value.medal(puzzle_number) }
-
 pub fn set_by_ear(is_on: Bool) { @by_ear.set(is_on) }
-
-fn bookmark(address: Address) -> Bookmark {
-  match address {
-    :numbered(number) => @bookmarks.value.get(number) else Bookmark {}
-    :handmade(code) => @handmade.value.record(code).bookmark
-  }
-}
-
-// Changes the newest that's saved, which may be another tab's.
-fn change_bookmark(change: pure fn(edit Bookmark)) {
-  match @current.address {
-    :numbered(number) => @bookmarks.change(it => {
-      change(edit it.get_or_insert(number, Bookmark {}))
-      if it.get(number) == Bookmark {} { _ = it.swap_remove(number) }
-    })
-    :handmade(code) => @handmade.change(it => {
-      var place = it.record(code).bookmark
-      change(edit place)
-      it.mark(code, place)
-    })
-  }
-}
 
 // Takes up the puzzle at the address where it was left.
 fn resume() -> OpenPuzzle? {
   (at, found) = (try @address, try @song_at_address)
-  left = bookmark(at)
+  left = records.of(at).bookmark
   OpenPuzzle {
     address: at,
     song: found,
@@ -128,15 +93,10 @@ pub fn open(address: Address?) {
 // Its maker opens a puzzle through its link, as anyone else will.
 pub fn open_own(made: Recipe, asked: Par) {
   code = made.code()
-  @handmade.change(it => it.adopt(code))
+  records.adopt(code)
   open(Address.handmade(code))
   if made.par < asked { @missed_par = asked }
 }
-
-// Returns false if another tab has just played it, or removed it.
-pub fn remove_own(code: Str) -> Bool { @handmade.change(it => it.remove(code)) }
-
-pub fn restore_own(code: Str) { @handmade.change(it => it.restore(code)) }
 
 task keep_address {
   restart on @address
@@ -160,8 +120,7 @@ task reopen_on_waking {
   loop {
     await Window.wait_for(["pagehide"])
     await Window.wait_for(["pageshow"])
-    @bookmarks.read_again()
-    @handmade.read_again()
+    records.read_bookmarks_again()
     open(@address)
   }
 }
@@ -169,7 +128,7 @@ task reopen_on_waking {
 pub fn open_next() {
   open(Address.numbered(match @current.address {
     :numbered(number) => Number.of(number + 1) else 1
-    :handmade(_) => @progress.value.first_unsolved()
+    :handmade(_) => records.first_unsolved()
   }))
 }
 
@@ -210,7 +169,7 @@ fn settle(take now: Attempt, played: Move? = none) {
   // first, so a handmade puzzle keeps its place in the list.
   if played is not none and @is_solved { record_win() }
   change = Change { before, now, is_solved: @is_solved, was_helped: @was_helped }
-  change_bookmark(it => it.follow(change))
+  records.change_bookmark(@current.address, it => it.follow(change))
 }
 
 pub fn ask_for_hint() {
@@ -218,7 +177,7 @@ pub fn ask_for_hint() {
   @hint = solver.shortest_route(@settled_rings, @tune)?.first()
   count_help()
   put_down()
-  change_bookmark(it => it.was_helped = true)
+  records.change_bookmark(@current.address, it => it.was_helped = true)
 }
 
 fn count_help() { @open_puzzle = OpenPuzzle { ..@current, was_helped: true } }
@@ -243,12 +202,9 @@ pub fn is_hinted(seat: Size) -> Bool {
 
 fn record_win() {
   // The hint may have been taken in another tab.
-  if bookmark(@current.address).was_helped { count_help() }
-  earned: Medal = if @move_count == @par and not @was_helped { :perfect } else { :found }
-  match @current.address {
-    :numbered(number) => @progress.change(it => it.award(number, earned))
-    :handmade(code) => @handmade.change(it => it.award(code, earned))
-  }
+  if records.of(@current.address).bookmark.was_helped { count_help() }
+  is_perfect = @move_count == @par and not @was_helped
+  records.award(@current.address, if is_perfect { :perfect } else { :found })
 }
 
 // Picks a fragment up. If one is up already, it's reversed by a second press, or traded by a press

@@ -2,13 +2,13 @@
 import icons { Icon }
 import widgets/dialog
 import ./address { Address }
-import ./attempt { Bookmark }
 import ./composer { Number }
 import ./game
 import ./geometry
 import ./playback
 import ./progress { Medal }
 import ./recipe { Recipe }
+import ./records
 import ./songbook { songs }
 
 // The outlines of composed tunes, which are kept for the next time that the list is opened.
@@ -22,7 +22,8 @@ fn shape_of(number: Number) -> Text? {
 fn name_of(recipe: Recipe) -> Text { "{recipe.title}, par {recipe.par}" }
 
 pub view PuzzleList(on.close, on.make) {
-  live won = game.played_compositions.filter(number => game.medal(number) is not none)
+  live won =
+    records.played_compositions.filter(number => records.of(:numbered(number)).medal is not none)
 
   // Composing hundreds of tunes at once would hold up the list and the music.
   task draw_shapes {
@@ -42,11 +43,12 @@ pub view PuzzleList(on.close, on.make) {
 
   fn compose() {
     drawn = songs.size + 1 + Random.below(9000)
-    choose(:numbered(progress.first_unlisted(drawn, game.played_compositions)))
+    choose(:numbered(progress.first_unlisted(drawn, records.played_compositions)))
   }
 
-  found =
-    List.filled_by(songs.size, index => index + 1).count(number => game.medal(number) is not none)
+  found = List
+    .filled_by(songs.size, index => index + 1)
+    .count(number => records.of(:numbered(number)).medal is not none)
 
   // A removal passes the focus on, so a held Enter would clear one tile after another.
   <dialog.Dialog
@@ -76,10 +78,10 @@ pub view PuzzleList(on.close, on.make) {
       </button>
     </footer>
     <Handmade on.choose={choose(:handmade(value))}/>
-    if not game.played_compositions.is_empty() {
+    if not records.played_compositions.is_empty() {
       <h3>"Composed puzzles"</h3>
       <ol class="composed">
-        for number in game.played_compositions {
+        for number in records.played_compositions {
           <li><NumberedTile number={number} on.choose={choose(:numbered(number))}/></li>
         }
       </ol>
@@ -88,25 +90,26 @@ pub view PuzzleList(on.close, on.make) {
 }
 
 view Handmade(on.choose: Text) {
-  live listed = game.shelf.listed().filter_map(code => Recipe.from_code(code).map(it => (code, it)))
+  live listed =
+    records.listed_codes.filter_map(code => Recipe.from_code(code).map(it => (code, it)))
   live has_played_own =
-    @listed.any(((code, _)) => game.shelf.record(code).is_mine and not game.shelf.can_remove(code))
+    @listed.any(((code, _)) => records.of(:handmade(code)).is_mine and not records.can_remove(code))
 
   // What has been removed since the list opened, with the latest last.
   var removed = List<(Text, Recipe)>()
   var put_back: Recipe? = none
 
   fn remove(code: Text, recipe: Recipe, at: Size) {
-    if not game.remove_own(code) { return }
+    if not records.remove(code) { return }
     @removed.push((code, recipe))
     @put_back = none
     (neighbor, _) = @listed.get(at) else @listed.last() else return Window.focus("undo-removal")
-    Window.focus("{if game.shelf.can_remove(neighbor) { "remove" } else { "tile" }}-{neighbor}")
+    Window.focus("{if records.can_remove(neighbor) { "remove" } else { "tile" }}-{neighbor}")
   }
 
   fn undo() {
     (code, recipe) = @removed.pop() else return
-    game.restore_own(code)
+    records.restore(code)
     @put_back = recipe
     if @removed.is_empty() { Window.focus("tile-{code}") }
   }
@@ -117,7 +120,7 @@ view Handmade(on.choose: Text) {
       for at, (code, recipe) in @listed key code {
         <li>
           <HandmadeTile code={code} recipe={recipe} on.choose={on.choose(code)}/>
-          if game.shelf.can_remove(code) {
+          if records.can_remove(code) {
             // Several tries at one tune have the same name, so only their places tell them apart.
             <button
               id="remove-{code}"
@@ -159,7 +162,7 @@ view Handmade(on.choose: Text) {
 view NumberedTile(number: Number, on.choose) {
   is_composed = number > songs.size
   title = composer.title_of(number)
-  medal = game.medal(number)
+  medal = records.of(:numbered(number)).medal
 
   <Tile
     address={:numbered(number)}
@@ -176,7 +179,7 @@ view NumberedTile(number: Number, on.choose) {
 }
 
 view HandmadeTile(code: Text, recipe: Recipe, on.choose) {
-  record = game.shelf.record(code)
+  record = records.of(:handmade(code))
 
   <Tile
     id="tile-{code}"
@@ -184,7 +187,7 @@ view HandmadeTile(code: Text, recipe: Recipe, on.choose) {
     name={name_of(recipe)}
     medal={record.medal}
     shape={record.medal.map(_ => geometry.melody_line(recipe.tune))}
-    until_won={if record.bookmark == Bookmark {} { "yours" } else { "unfinished" }}
+    until_won={if record.bookmark.is_unfinished() { "unfinished" } else { "yours" }}
     on.choose={on.choose()}
   >
     <bdi>{recipe.title}</bdi>

@@ -3,6 +3,7 @@ import json { Json }
 import ./attempt { Bookmark }
 import ./progress { Medal }
 
+// All that's kept of one puzzle. Only a handmade one that was hidden in this browser `is_mine`.
 pub data Record { is_mine: Bool = false, medal: Medal? = none, bookmark: Bookmark = Bookmark {} }
 pub Record is Json
 
