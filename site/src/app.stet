@@ -7,6 +7,7 @@ import ./editor { Editor }
 import ./game
 import ./help { Help }
 import ./keys
+import ./navigation
 import ./playback
 import ./players_card { PlayersCard }
 import ./puzzle_list { PuzzleList }
@@ -69,7 +70,7 @@ view Board() {
           else => <bdi>{game.song.title}</bdi>
         }
       </h2>
-      if game.missed_par is some(asked) {
+      if navigation.missed_par is some(asked) {
         <p class="notice" role="alert">
           "The page couldn’t make this one as hard as par {asked}. The hardest start that it found "
           "is par {game.par}."

@@ -2,7 +2,7 @@
 import icons { Icon }
 import ./game
 import ./music { Player }
-import ./playback
+import ./navigation
 import ./rings { Move }
 
 pub view RingControls() {
@@ -52,13 +52,7 @@ pub view Prompt() {
       }
     </p>
     if game.is_solved {
-      <button
-        class="primary"
-        on.click={
-          game.open_next()
-          playback.introduce_tune()
-        }
-      >
+      <button class="primary" on.click={navigation.open_next()}>
         "Next puzzle"
         <Icon name={icons.arrow_right}/>
       </button>

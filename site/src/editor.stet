@@ -3,8 +3,8 @@ import icons { Icon }
 import widgets/dialog
 import ./desk
 import ./draft
-import ./game
 import ./hider { Refusal }
+import ./navigation
 import ./note_grid { NoteGrid }
 import ./playback
 import ./recipe
@@ -31,8 +31,7 @@ pub view Editor(on.close) {
     }
 
     on.close()
-    game.open_own(made, par)
-    playback.introduce_tune()
+    navigation.open_own(made, par)
   }
 
   <dialog.Dialog class="editor" aria-label="Make a puzzle" on.close={on.close()}>

@@ -1,13 +1,10 @@
 // The puzzle that's open, and what has been done to it.
-import router
 import storage
 import extra/undo
 import ./address { Address, Request }
 import ./attempt { Attempt, Change }
-import ./composer { Number }
 import ./likeness { Likeness }
 import ./music
-import ./recipe { Par, Recipe }
 import ./records
 import ./rings { Move }
 import ./solver
@@ -46,9 +43,6 @@ pub var has_moved = false
 
 pub var hint: Move? = none
 
-// The par that was asked for, if the puzzle has just been hidden and came out easier.
-pub var missed_par: Par? = none
-
 pub live song = @current.song
 pub live was_helped = @current.was_helped
 pub live tune = @song.puzzle.tune
@@ -80,56 +74,14 @@ fn resume() -> OpenPuzzle? {
   }
 }
 
-pub fn open(address: Address?) {
+// Views open a puzzle through navigation.stet, which starts its tune too.
+pub fn take_up(address: Address?) {
   @address = address
   @open_puzzle = resume()
   @history.clear()
   @has_moved = false
-  @missed_par = none
   @hint = none
   put_down()
-}
-
-// Its maker opens a puzzle through its link, as anyone else will.
-pub fn open_own(made: Recipe, asked: Par) {
-  code = made.code()
-  records.adopt(code)
-  open(Address.handmade(code))
-  if made.par < asked { @missed_par = asked }
-}
-
-task keep_address {
-  restart on @address
-
-  if not @is_damaged and @address is some(address) { router.replace(address.query()) }
-}
-
-// Entries in the history that once differed only by a # share one page.
-task follow_address {
-  restart on router.url
-
-  match Request.current() {
-    :no_puzzle => {}
-    :puzzle(asked) => if @address != asked { open(asked) }
-    :bad_number => open(none)
-  }
-}
-
-// Back and Forward can wake the page with its vars as they were, however much has been saved since.
-task reopen_on_waking {
-  loop {
-    await Window.wait_for(["pagehide"])
-    await Window.wait_for(["pageshow"])
-    records.read_bookmarks_again()
-    open(@address)
-  }
-}
-
-pub fn open_next() {
-  open(Address.numbered(match @current.address {
-    :numbered(number) => Number.of(number + 1) else 1
-    :handmade(_) => records.first_unsolved()
-  }))
 }
 
 pub fn play(move: Move) {

@@ -1,4 +1,3 @@
-// Which puzzle an address or Next puzzle opens, and what a damaged link shows.
 import test_tabs { css, open_tab, wait }
 import ./helpers {
   all_that_is_saved, follow_hint, heading, hide_as, low_notes, make_move, moves_line, notes_of,
@@ -6,7 +5,6 @@ import ./helpers {
   write_tune,
 }
 import ./listening { SilentSpeaker, bars_played, tone_count }
-import ./recipe { Recipe }
 import ./samples { awkward_title, heron_code, lamb, lamb_recipe, link_to, route_of_puzzle }
 import ./speaker { Speaker }
 

@@ -5,7 +5,7 @@ import ./address { Address }
 import ./composer { Number }
 import ./game
 import ./geometry
-import ./playback
+import ./navigation
 import ./progress { Medal }
 import ./recipe { Recipe }
 import ./records
@@ -36,8 +36,7 @@ pub view PuzzleList(on.close, on.make) {
   }
 
   fn choose(address: Address) {
-    game.open(address)
-    playback.introduce_tune()
+    navigation.open(address)
     on.close()
   }
 
