@@ -1,16 +1,14 @@
 // The puzzle that's open, and what has been done to it.
-import storage
 import extra/undo
 import ./address { Address, Request }
 import ./attempt { Attempt, Change }
+import ./hints
 import ./likeness { Likeness }
 import ./music
 import ./records
 import ./rings { Move }
 import ./solver
 import ./songbook { Song }
-
-live by_ear = storage.slot("third-melody.by-ear", false)
 
 // This is none if `puzzle=` has a bad number.
 pub var address: Address? = match Request.current() {
@@ -52,15 +50,9 @@ pub live rings = if @trial is some(move) { @settled_rings.after([move]) } else {
 pub live strokes = @rings.strokes()
 pub live likeness = Likeness(@strokes, @tune)
 pub live is_solved = music.produces(@settled_rings.strokes(), @tune)
-pub live is_by_ear = @by_ear.value
-
-// Playing by ear keeps every written note out of sight until the tune is found.
-pub live is_veiled = @is_by_ear and not @is_solved
 pub live move_count = @current.attempt.moves.size
 pub live can_undo = @history.can_undo()
 pub live can_redo = @history.can_redo()
-
-pub fn set_by_ear(is_on: Bool) { @by_ear.set(is_on) }
 
 // Takes up the puzzle at the address where it was left.
 fn resume() -> OpenPuzzle? {
@@ -114,7 +106,11 @@ fn settle(take now: Attempt, played: Move? = none) {
   before = @current.attempt
   @open_puzzle = OpenPuzzle { ..@current, attempt: now }
   @has_moved = true
-  @hint = if played is some(move) and not @is_solved { hint_after(move) } else { none }
+  @hint = match (@hint, played) {
+    (some(hint), some(move)) if not @is_solved => hints.left_after(hint, move, now.rings)
+    else => none
+  }
+
   put_down()
 
   // A win clears the bookmark, so the puzzle can be played again for a star. The win is saved
@@ -126,31 +122,13 @@ fn settle(take now: Attempt, played: Move? = none) {
 
 pub fn ask_for_hint() {
   if @is_solved { return }
-  @hint = solver.shortest_route(@settled_rings, @tune)?.first()
+  @hint = hints.next_move(@settled_rings, @tune)
   count_help()
   put_down()
   records.change_bookmark(@current.address, it => it.was_helped = true)
 }
 
 fn count_help() { @open_puzzle = OpenPuzzle { ..@current, was_helped: true } }
-
-// A hint to turn counts down as the ring is turned. Any other move uses the hint up.
-fn hint_after(move: Move) -> Move? {
-  (:turn(player, wanted), :turn(turned, steps)) = (try @hint, move) else return none
-  beats = @rings.beats()
-  clockwise = (wanted - steps).floor_mod(beats)
-  if turned != player or clockwise == 0 { return none }
-  :turn(player, if 2 * clockwise <= beats { clockwise } else { clockwise - beats })
-}
-
-pub fn is_hinted(seat: Size) -> Bool {
-  match @hint {
-    none => false
-    some(:turn(player, _)) => @rings.player_at(seat) == player
-    some(:reverse(hinted)) => seat == hinted
-    some(:trade(a, b)) => seat == a or seat == b
-  }
-}
 
 fn record_win() {
   // The hint may have been taken in another tab.

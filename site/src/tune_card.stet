@@ -1,5 +1,6 @@
 // The tune to find, written out from left to right.
 import icons { Icon }
+import ./by_ear
 import ./game
 import ./music { Bar }
 import ./playback
@@ -23,7 +24,7 @@ pub view TuneCard() {
         }
       </button>
     </header>
-    if game.is_veiled {
+    if by_ear.is_veiled {
       <p class="veil">"No written notes. Hum the tune, and listen for it in the rings."</p>
     } else {
       <Roll/>
@@ -32,7 +33,7 @@ pub view TuneCard() {
       <p class="tally">
         if playback.is_encore {
           <span class="encore">"A third player joins in"</span>
-        } else if not game.is_veiled {
+        } else if not by_ear.is_veiled {
           "{game.likeness.found_count()} of {game.likeness.note_count()} notes in place"
         }
       </p>
@@ -40,8 +41,8 @@ pub view TuneCard() {
         <input
           type="checkbox"
           role="switch"
-          checked={game.is_by_ear}
-          on.change={game.set_by_ear(checked)}
+          checked={by_ear.is_on}
+          on.change={by_ear.set(checked)}
         />
         "By ear"
       </label>

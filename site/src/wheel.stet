@@ -1,8 +1,10 @@
 // The two rings, drawn as circular xylophones round the melody that they make.
 import icons { Icon }
+import ./by_ear
 import ./game
 import ./geometry { polar }
 import ./hand
+import ./hints
 import ./music { Bar, Player }
 import ./playback
 import ./press
@@ -18,7 +20,7 @@ pub view Wheel() {
           stroke-width={geometry.ring_width + 6.0}
         />
       }
-      if not game.is_veiled { <ThirdVoice/> }
+      if not by_ear.is_veiled { <ThirdVoice/> }
       for seat, fragment in game.rings.fragments { <Piece seat={seat}/> }
       <Playhead/>
     </svg>
@@ -58,11 +60,11 @@ view Piece(seat: Size) {
   <g
     class="fragment {player.name}"
     class.is-offered={game.picked is some(held) and game.rings.allows(:trade(held, seat))}
-    class.is-hinted={game.is_hinted(seat)}
+    class.is-hinted={game.hint is some(hint) and hints.points_at(hint, seat, game.rings)}
     role="button"
     tabindex="0"
     aria-label={game.rings.seat_name(seat)}
-    aria-description={if game.is_veiled { none } else { some("Bars {notes}") }}
+    aria-description={if by_ear.is_veiled { none } else { some("Bars {notes}") }}
     aria-pressed={game.picked == seat}
     on.pointerdown={hand.take_hold(seat, event)}
     on.pointerup={press.release(event)}
@@ -93,8 +95,8 @@ view Piece(seat: Size) {
 
 // As on the instrument, a lower note has a longer bar.
 view Note(bar: Bar, pulse: Size, angle: F64, radius: F64) {
-  is_low = music.is_low(bar) and not game.is_veiled
-  length = if game.is_veiled { 48.0 } else { 77.0 - 3.6 * F64(bar) }
+  is_low = music.is_low(bar) and not by_ear.is_veiled
+  length = if by_ear.is_veiled { 48.0 } else { 77.0 - 3.6 * F64(bar) }
   width = if is_low { 36.0 } else { 31.0 }
 
   <g
@@ -111,6 +113,6 @@ view Note(bar: Bar, pulse: Size, angle: F64, radius: F64) {
       rx="7"
       transform="rotate({angle.to_fixed(1)})"
     />
-    if not game.is_veiled { <text>"{bar}"</text> }
+    if not by_ear.is_veiled { <text>"{bar}"</text> }
   </g>
 }
