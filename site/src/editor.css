@@ -1,6 +1,5 @@
 .editor { width: min(1040px, 100% - 16px); max-width: none; padding-inline: clamp(16px, 2.5vw, 24px) }
 
-header { display: flex; align-items: center; justify-content: space-between }
 p { margin-block: 8px 12px; color: var(--faint) }
 b { color: var(--player) }
 

@@ -2,6 +2,7 @@
 import icons { Icon }
 import widgets/dialog
 import ./desk
+import ./dialog_header { DialogHeader }
 import ./draft
 import ./hider { Refusal }
 import ./navigation
@@ -35,12 +36,7 @@ pub view Editor(on.close) {
   }
 
   <dialog.Dialog class="editor" aria-label="Make a puzzle" on.close={on.close()}>
-    <header>
-      <h2>"Make a puzzle"</h2>
-      <button class="icon ghost" aria-label="Close" on.click={on.close()}>
-        <Icon name={icons.x}/>
-      </button>
-    </header>
+    <DialogHeader title="Make a puzzle" on.close={on.close()}/>
     <p>
       "Press a note to place it, and again to clear it. The "<b class="outer">"Outer"</b>" and "
       <b class="inner">"Inner"</b>" players take turns, and each needs some of the tune."

@@ -1,6 +1,5 @@
 .help { width: min(640px, 100% - 24px); max-width: none; line-height: 1.55 }
 
-header { display: flex; align-items: center; justify-content: space-between }
 p, ul { margin-block: 12px }
 strong { color: var(--gold) }
 .source { color: var(--faint); font: italic 1rem var(--font-heading) }

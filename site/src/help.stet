@@ -1,17 +1,12 @@
 // The dialog that explains the game, and where its music comes from.
-import icons { Icon }
 import widgets/dialog
 import widgets/shortcuts
+import ./dialog_header { DialogHeader }
 import ./keys
 
 pub view Help(on.close) {
   <dialog.Dialog class="help" aria-label="How to play" on.close={on.close()}>
-    <header>
-      <h2>"How to play"</h2>
-      <button class="icon ghost" aria-label="Close" on.click={on.close()}>
-        <Icon name={icons.x}/>
-      </button>
-    </header>
+    <DialogHeader title="How to play" on.close={on.close()}/>
     <p>
       "Two players share a xylophone, and strike in turn. Each ring is one player’s part. The gold "
       "notes are those below the marked bar, and at full speed your ear joins them into a melody. "

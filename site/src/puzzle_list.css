@@ -1,8 +1,6 @@
 .puzzles { width: min(680px, 100% - 24px); max-width: none }
 
-header h2 { flex: none }
-header, footer { display: flex; align-items: center; gap: 8px 14px }
-footer { flex-wrap: wrap }
+footer { display: flex; flex-wrap: wrap; align-items: center; gap: 8px 14px }
 p { flex: 1 1 auto; margin: 0; color: var(--faint) }
 footer p { flex-basis: 220px }
 

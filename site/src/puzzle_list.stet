@@ -3,6 +3,7 @@ import icons { Icon }
 import widgets/dialog
 import ./address { Address }
 import ./composer { Number }
+import ./dialog_header { DialogHeader }
 import ./game
 import ./geometry
 import ./navigation
@@ -56,13 +57,7 @@ pub view PuzzleList(on.close, on.make) {
     on.close={on.close()}
     on.keydown={if event.key == "Enter" and event.repeat { event.prevent_default() }}
   >
-    <header>
-      <h2>"Puzzles"</h2>
-      <p>"{found} of {songs.size} found"</p>
-      <button class="icon ghost" aria-label="Close" on.click={on.close()}>
-        <Icon name={icons.x}/>
-      </button>
-    </header>
+    <DialogHeader title="Puzzles" note="{found} of {songs.size} found" on.close={on.close()}/>
     <ol>
       for number in 1..=songs.size {
         <li><NumberedTile number={number} on.choose={choose(:numbered(number))}/></li>
