@@ -6,6 +6,8 @@ import ./helpers {
 import ./listening { SilentSpeaker }
 import ./samples { lamb_recipe, link_to }
 import ./speaker { Speaker }
+import ./geometry
+import ./composer
 
 with test_tabs, Speaker = SilentSpeaker {}
 
