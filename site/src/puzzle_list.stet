@@ -5,8 +5,8 @@ import ./address { Address }
 import ./dialog_header { DialogHeader }
 import ./navigation
 import ./progress
-import ./recipe { Recipe }
 import ./records
+import ./removal { RemovalNews, RemoveButton }
 import ./songbook { songs }
 import ./tiles { HandmadeTile, NumberedTile, ShapeFinder }
 
@@ -46,7 +46,7 @@ pub view PuzzleList(on.close, on.make) {
         "Compose a new one"
       </button>
     </footer>
-    <Handmade on.choose={choose(:handmade(value))}/>
+    <HandmadeSection on.choose={choose(:handmade(value))}/>
     if not records.played_compositions.is_empty() {
       <ShapeFinder/>
       <h3>"Composed puzzles"</h3>
@@ -59,52 +59,24 @@ pub view PuzzleList(on.close, on.make) {
   </dialog.Dialog>
 }
 
-view Handmade(on.choose: Text) {
-  live listed =
-    records.listed_codes.filter_map(code => Recipe.from_code(code).map(it => (code, it)))
-  live has_played_own =
-    @listed.any(((code, _)) => records.of(:handmade(code)).is_mine and not records.can_remove(code))
+view HandmadeSection(on.choose: Text) {
+  live removed = removal.removals()
+  live has_played_own = records.listed_handmade.any(listed => {
+    records.of(:handmade(listed.code)).is_mine and not records.can_remove(listed.code)
+  })
 
-  // What has been removed since the list opened, with the latest last.
-  var removed = List<(Text, Recipe)>()
-  var put_back: Recipe? = none
-
-  fn remove(code: Text, recipe: Recipe, at: Size) {
-    if not records.remove(code) { return }
-    @removed.push((code, recipe))
-    @put_back = none
-    (neighbor, _) = @listed.get(at) else @listed.last() else return Window.focus("undo-removal")
-    if records.can_remove(neighbor) {
-      Window.focus("remove-{neighbor}")
-    } else {
-      tiles.focus(neighbor)
-    }
-  }
-
-  fn undo() {
-    (code, recipe) = @removed.pop() else return
-    records.restore(code)
-    @put_back = recipe
-    if @removed.is_empty() { tiles.focus(code) }
-  }
-
-  if not @listed.is_empty() {
+  if not records.listed_handmade.is_empty() {
     <h3>"Handmade"</h3>
     <ol class="handmade">
-      for at, (code, recipe) in @listed key code {
+      for at, listed in records.listed_handmade {
         <li>
-          <HandmadeTile code={code} recipe={recipe} on.choose={on.choose(code)}/>
-          if records.can_remove(code) {
-            // Several tries at one tune have the same name, so only their places tell them apart.
-            <button
-              id="remove-{code}"
-              class="plain remove"
-              aria-label="Remove {tiles.name_of(recipe)}"
-              aria-description="Tile {at + 1} of {@listed.size}"
-              on.click={remove(code, recipe, at)}
-            >
-              "Remove"
-            </button>
+          <HandmadeTile
+            code={listed.code}
+            recipe={listed.recipe}
+            on.choose={on.choose(listed.code)}
+          />
+          if records.can_remove(listed.code) {
+            <RemoveButton listed={listed} at={at} on.remove={@removed.remove(listed, at)}/>
           }
         </li>
       }
@@ -115,24 +87,5 @@ view Handmade(on.choose: Text) {
       </p>
     }
   }
-  <div class="removal" class.has-news={@put_back is not none or not @removed.is_empty()}>
-    <p role="status">
-      // The key has a screen reader told again when the words are the same.
-      <span key={@removed.size}>
-        if @put_back is some(recipe) { <tiles.Name recipe={recipe}/>", is back. " }
-        if @removed.last() is some((_, recipe)) {
-          <tiles.Name recipe={recipe}/>", was removed."
-        }
-      </span>
-    </p>
-    if @removed.last() is some((_, recipe)) {
-      <button
-        id="undo-removal"
-        aria-description="Puts back {tiles.name_of(recipe)}"
-        on.click={undo()}
-      >
-        "Undo"
-      </button>
-    }
-  </div>
+  <RemovalNews removed={@removed}/>
 }

@@ -5,6 +5,7 @@ import ./address { Address }
 import ./attempt { Bookmark }
 import ./composer { Number }
 import ./progress { Medal, Progress }
+import ./recipe { Recipe }
 import ./shelf { Record, Shelf }
 import ./songbook
 
@@ -62,8 +63,11 @@ pub fn restore(code: Str) { @handmade.change(it => it.restore(code)) }
 
 pub fn first_unsolved() -> Number { @progress.value.first_unsolved() }
 
-// These two are what the list has under the songbook.
-pub live listed_codes = @handmade.value.listed()
+pub data Listed { key code: Text, recipe: Recipe }
+
+// These two are what the list has under the songbook. It leaves out a code that can't be read.
+pub live listed_handmade = @handmade.value.listed()
+  .filter_map(code => { Listed { code, recipe: try Recipe.from_code(code) } })
 
 pub live played_compositions = @progress.value.played_after(
   songbook.songs.size,
