@@ -10,7 +10,7 @@ const browser = await launch()
 after(() => browser.close())
 
 let tab
-beforeEach(async () => { tab = await browser.open(installStudio) })
+beforeEach(async () => { tab = await browser.open({ prepare: installStudio }) })
 afterEach(() => tab.close())
 
 const pitches = [220, 247, 294, 330, 370, 440, 494, 587, 659, 740, 880, 988]

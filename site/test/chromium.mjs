@@ -5,6 +5,7 @@ import { mkdtemp, readFile, rm } from "node:fs/promises"
 import { createServer } from "node:http"
 import { tmpdir } from "node:os"
 import { extname, join } from "node:path"
+import { installTools, storeSaved } from "./page_tools.mjs"
 
 const types = { ".html": "text/html", ".js": "text/javascript", ".css": "text/css" }
 
@@ -45,27 +46,30 @@ function connect(chromium) {
   }
 }
 
-// `prepare` runs in the page before its own scripts do.
-async function openTab(send, address, prepare) {
+const callTo = (code, ...args) => `(${code})(...${JSON.stringify(args)})`
+
+// Opens a tab in a browser of its own, which starts with the values in `saved`. The function
+// `prepare` runs in each page before its own scripts do, and can't use a variable from outside it.
+async function openTab(send, site, { query = "", saved = {}, prepare = () => {} } = {}) {
   const { browserContextId } = await send("Target.createBrowserContext")
   const { targetId } = await send("Target.createTarget", { url: "about:blank", browserContextId })
   const { sessionId } = await send("Target.attachToTarget", { targetId, flatten: true })
   await send("Page.enable", {}, sessionId)
-  await send("Page.addScriptToEvaluateOnNewDocument", { source: `(${prepare})()` }, sessionId)
+  for (const source of [callTo(installTools), callTo(storeSaved, saved), callTo(prepare)]) {
+    await send("Page.addScriptToEvaluateOnNewDocument", { source }, sessionId)
+  }
 
   // Calls a function in the page, as though the person had just clicked.
   async function run(code, ...args) {
-    const expression = `(${code})(...${JSON.stringify(args)})`
+    const expression = callTo(code, ...args)
     const options = { expression, awaitPromise: true, returnByValue: true, userGesture: true }
     const { result, exceptionDetails } = await send("Runtime.evaluate", options, sessionId)
     if (exceptionDetails) throw new Error(exceptionDetails.exception.description)
     return result.value
   }
 
-  const click = label => run(name => {
-    const buttons = [...document.querySelectorAll("button")]
-    buttons.find(button => (button.ariaLabel ?? button.textContent) === name).click()
-  }, label)
+  const click = label => run(name => tools.button(name).click(), label)
+  const clickFragment = (ring, number) => run((...args) => tools.clickFragment(...args), ring, number)
 
   async function resize(width, height, isPhone = false) {
     const screen = { width, height, deviceScaleFactor: 1, mobile: isPhone }
@@ -99,19 +103,19 @@ async function openTab(send, address, prepare) {
     }
   }
 
-  const visit = query => leave("Page.navigate", { url: new URL(query, address).href })
+  const visit = address => leave("Page.navigate", { url: new URL(address, site).href })
   const reload = () => leave("Page.reload", {})
 
   // Back is -1, and Forward is 1.
   async function go(steps) {
     const { entries, currentIndex } = await send("Page.getNavigationHistory", {}, sessionId)
     await leave("Page.navigateToHistoryEntry", { entryId: entries[currentIndex + steps].id })
-    await run(() => new Promise(resolve => requestAnimationFrame(() => setTimeout(resolve))))
+    await run(() => tools.nextFrame())
   }
 
-  await visit(address)
+  await visit(query)
   const close = () => send("Target.closeTarget", { targetId })
-  return { run, click, press, resize, visit, reload, go, close }
+  return { run, click, clickFragment, press, resize, visit, reload, go, close }
 }
 
 export async function launch() {
@@ -125,8 +129,7 @@ export async function launch() {
 
   const send = connect(chromium)
   return {
-    open: (prepare, query = "") =>
-      openTab(send, `http://127.0.0.1:${server.address().port}/${query}`, prepare),
+    open: options => openTab(send, `http://127.0.0.1:${server.address().port}/`, options),
     async close() {
       if (chromium.kill()) await once(chromium, "exit")
       await rm(profile, { recursive: true, force: true, maxRetries: 10 })

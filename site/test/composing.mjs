@@ -8,12 +8,12 @@ import { launch } from "./chromium.mjs"
 const browser = await launch()
 after(() => browser.close())
 
-async function composeAfter(prepare) {
-  const tab = await browser.open(`() => {
-    crypto.getRandomValues = array => array.fill(2 ** 31);
-    (${prepare})()
-  }`)
+function fixRandomNumbers() {
+  crypto.getRandomValues = array => array.fill(2 ** 31)
+}
 
+async function composeWith(saved) {
+  const tab = await browser.open({ saved, prepare: fixRandomNumbers })
   await tab.click("Puzzles")
   await tab.click("Compose a new one")
   const query = await tab.run(() => location.search)
@@ -22,11 +22,11 @@ async function composeAfter(prepare) {
 }
 
 test("composing skips the numbers that are listed, whether they're won or unfinished", async () => {
-  const drawn = await composeAfter(() => {})
-  const composed = await composeAfter(`() => {
-    localStorage["third-melody.progress"] = '{"medals":[[${drawn},"found"]]}'
-    localStorage["third-melody.bookmarks"] = '[[${drawn + 1},{"was_helped":true}]]'
-  }`)
+  const drawn = await composeWith({})
+  const composed = await composeWith({
+    progress: { medals: [[drawn, "found"]] },
+    bookmarks: [[drawn + 1, { was_helped: true }]],
+  })
 
   assert.equal(composed, drawn + 2)
 })

@@ -3,6 +3,8 @@
 import assert from "node:assert/strict"
 import { after, test } from "node:test"
 import { launch } from "./chromium.mjs"
+import { refuseToCopy } from "./page_tools.mjs"
+import { draftOf, lamb } from "./samples.mjs"
 
 const browser = await launch()
 after(() => browser.close())
@@ -15,7 +17,7 @@ const widths = [
 
 // Returns what sticks out or scrolls sideways, and each target that's too small to press.
 async function faultsAt(width) {
-  await new Promise(resolve => requestAnimationFrame(() => setTimeout(resolve)))
+  await tools.nextFrame()
   for (const animation of document.getAnimations()) animation.cancel()
   const all = selector => [...document.querySelectorAll(selector)].filter(it => it.checkVisibility())
   const name = it => it.ariaLabel ?? (it.closest("label") ?? it).textContent.slice(0, 30)
@@ -40,18 +42,15 @@ async function faultsAt(width) {
   return faults.length === 0 ? [] : [`at ${width} px, ${faults.join(", ")}`]
 }
 
-function prepare() {
-  const moves = Array.from({ length: 1000 }, () => ({ reverse: 0 }))
-  localStorage["third-melody.bookmarks"] ??= JSON.stringify([[99999, { moves }]])
-  const notes = [..."5..4..3..4..5..5..5.............."].slice(0, 32).map(it => Number(it) || null)
-  localStorage["third-melody.draft"] ??= JSON.stringify({ notes, length: 24, title: "W".repeat(40), par: 1 })
-  navigator.clipboard.writeText = () => Promise.reject(new Error("not allowed"))
-  document.execCommand = () => false
+// A long count of moves, and the widest title.
+const saved = {
+  bookmarks: [[99999, { moves: Array(1000).fill({ reverse: 0 }) }]],
+  draft: draftOf(lamb, "W".repeat(40), 1),
 }
 
 for (const [device, isPhone] of [["a touch screen", true], ["a window with a mouse", false]]) {
   test(`from 320 px up, everything fits ${device}, and no target is under 24 px`, async () => {
-    const tab = await browser.open(prepare, "?puzzle=99999")
+    const tab = await browser.open({ query: "?puzzle=99999", saved, prepare: refuseToCopy })
     const faults = []
     async function measure(screen, ...labels) {
       for (const label of labels) await tab.click(label)

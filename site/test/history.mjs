@@ -20,7 +20,7 @@ const shown = tab => tab.run(() => ({
 
 for (const [key, moves] of [["s", "6 moves · par 3"], ["h", "5 moves · par 3"]]) {
   test(`Back shows the moves made since, and ${key} then loses none of them`, async () => {
-    const tab = await browser.open(noteReturns, "?puzzle=500")
+    const tab = await browser.open({ query: "?puzzle=500", prepare: noteReturns })
     await tab.press("w")
     await tab.visit("/")
     await tab.click("Puzzles")
@@ -40,7 +40,7 @@ for (const [key, moves] of [["s", "6 moves · par 3"], ["h", "5 moves · par 3"]
 }
 
 test("Back opens the puzzle in its address, when a # has kept both entries on one page", async () => {
-  const tab = await browser.open(noteReturns, "?puzzle=500")
+  const tab = await browser.open({ query: "?puzzle=500", prepare: noteReturns })
   await tab.press("w")
   const left = await shown(tab)
   await tab.visit("/?puzzle=500#top")
@@ -83,7 +83,7 @@ for (const [kind, query, winningKeys] of puzzles) {
   for (const [direction, steps] of [["Back", -2], ["Forward", 2]]) {
     for (const [name, deed] of Object.entries(deeds)) {
       test(`${direction} shows a ${kind} puzzle as a reload does, after ${name} on another visit`, async () => {
-        const tab = await browser.open(noteReturns, query)
+        const tab = await browser.open({ query, prepare: noteReturns })
         await tab.visit("?puzzle=2")
         await tab.visit(query)
         if (direction === "Back") await tab.go(steps)

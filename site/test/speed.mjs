@@ -4,6 +4,7 @@
 import assert from "node:assert/strict"
 import { after, test } from "node:test"
 import { launch } from "./chromium.mjs"
+import { draftOf, lamb } from "./samples.mjs"
 
 const browser = await launch()
 after(() => browser.close())
@@ -24,31 +25,22 @@ const tunes = [
 
 // In milliseconds, until the next frame is drawn.
 const timeClick = (tab, label) => tab.run(async name => {
-  const buttons = [...document.querySelectorAll("button")]
+  const button = tools.button(name)
   const began = performance.now()
-  buttons.find(button => button.textContent === name).click()
-  await new Promise(resolve => requestAnimationFrame(() => setTimeout(resolve)))
+  button.click()
+  await tools.nextFrame()
   return performance.now() - began
 }, label)
 
-const muddle = (tab, round) => tab.run(step => {
-  const press = (ring, at) => {
-    const label = `${ring} fragment ${at % 4 + 1}`
-    const click = new MouseEvent("click", { bubbles: true })
-    document.querySelector(`[aria-label="${label}"]`).dispatchEvent(click)
-  }
-
-  press("Outer", step)
-  press("Inner", 3 * step + 1)
-  press("Outer", step + 2)
-  press("Outer", step + 2)
-}, round)
+// Makes a trade and a reversal, which are different in each round.
+async function muddle(tab, round) {
+  const presses = [["Outer", round], ["Inner", 3 * round + 1], ["Outer", round + 2], ["Outer", round + 2]]
+  for (const [ring, at] of presses) await tab.clickFragment(ring, at % 4 + 1)
+}
 
 for (const tune of tunes) {
   test(`hiding ${tune} at par 6, opening it and each hint take under a second`, async t => {
-    const notes = [...tune.padEnd(32, ".")].map(note => Number(note) || null)
-    const draft = JSON.stringify({ notes, length: tune.length, title: "Timed", par: 6 })
-    const tab = await browser.open(`() => { localStorage["third-melody.draft"] = '${draft}' }`)
+    const tab = await browser.open({ saved: { draft: draftOf(tune, "Timed", 6) } })
     await tab.click("Puzzles")
     await tab.click("Make a puzzle")
     const hiding = await timeClick(tab, "Hide it")
@@ -63,9 +55,8 @@ for (const tune of tunes) {
     await tab.click("Puzzles")
     await tab.click("Little Lamb")
     await tab.click("Puzzles")
-    const opening = await timeClick(tab, await tab.run(() => {
-      return document.querySelector(".handmade button").textContent
-    }))
+    const tile = await tab.run(() => document.querySelector(".handmade .tile").ariaLabel)
+    const opening = await timeClick(tab, tile)
 
     await tab.close()
     const times = [hiding, opening, hint].map(Math.round)
@@ -76,9 +67,7 @@ for (const tune of tunes) {
 
 // Returns the saved shelf. The maker's own list is kept short, since it's opened for each try.
 async function hideTries(count) {
-  const notes = [..."5..4..3..4..5..5..5.....".padEnd(32, ".")].map(note => Number(note) || null)
-  const draft = JSON.stringify({ notes, length: 24, title: "", par: 1 })
-  const tab = await browser.open(`() => { localStorage["third-melody.draft"] = '${draft}' }`)
+  const tab = await browser.open({ saved: { draft: draftOf(lamb, "", 1) } })
   const records = {}
   for (let number = 1; number <= count; number++) {
     await tab.click("Puzzles")
@@ -96,12 +85,11 @@ async function hideTries(count) {
   }
 
   await tab.close()
-  return JSON.stringify({ records })
+  return { records }
 }
 
 test("in a list of 300 tries, Remove and Undo take under a second, and Undo is in sight", async t => {
-  const shelf = await hideTries(300)
-  const tab = await browser.open(`() => { localStorage["third-melody.handmade"] = '${shelf}' }`)
+  const tab = await browser.open({ saved: { handmade: await hideTries(300) } })
   await tab.resize(390, 700)
   const read = () => tab.run(() => {
     const undo = document.querySelector("#undo-removal")
@@ -114,7 +102,7 @@ test("in a list of 300 tries, Remove and Undo take under a second, and Undo is i
 
   const titles = Array.from({ length: 300 }, (_, at) => `Try ${300 - at}`)
   const opening = await timeClick(tab, "Puzzles")
-  const removing = await timeClick(tab, "Remove")
+  const removing = await timeClick(tab, "Remove Try 300, par 1")
   assert.deepEqual(await read(), { titles: titles.slice(1), showsUndo: true })
   const undoing = await timeClick(tab, "Undo")
   assert.deepEqual(await read(), { titles, showsUndo: false })

@@ -14,7 +14,7 @@ function reduceMotion() {
 }
 
 let tab
-beforeEach(async () => { tab = await browser.open(reduceMotion) })
+beforeEach(async () => { tab = await browser.open({ prepare: reduceMotion }) })
 afterEach(() => tab.close())
 
 async function choose(label) {
@@ -23,7 +23,7 @@ async function choose(label) {
 }
 
 const unreadableDigits = () => tab.run(async () => {
-  await new Promise(requestAnimationFrame)
+  await tools.nextFrame()
   const circles = [...document.querySelectorAll("#wheel :is(.heard, .missing) circle")]
   const digits = [...document.querySelectorAll("#wheel text")]
   if (circles.length === 0 || digits.length === 0) return ["the wheel has no notes"]
@@ -64,12 +64,8 @@ for (const title of ["Skipping Stones", "The Iron Bell", "The King’s Xylophone
     await choose(title)
     for (let step = 0; step < 16; step++) {
       await tab.click("Turn the inner ring clockwise")
-      for (const label of [`Outer fragment ${step % 3 + 1}`, `Inner fragment ${step % 2 + 1}`]) {
-        await tab.run(name => {
-          const click = new MouseEvent("click", { bubbles: true })
-          document.querySelector(`[aria-label="${name}"]`).dispatchEvent(click)
-        }, label)
-
+      for (const [ring, number] of [["Outer", step % 3 + 1], ["Inner", step % 2 + 1]]) {
+        await tab.clickFragment(ring, number)
         assert.deepEqual(await unreadableDigits(), [])
       }
     }
