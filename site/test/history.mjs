@@ -80,23 +80,33 @@ for (const [kind, query, winningKeys] of puzzles) {
     "a win": win,
   }
 
-  for (const [direction, steps] of [["Back", -2], ["Forward", 2]]) {
+  // The puzzle is in the history twice. One entry sleeps while the other is played, and is then woken.
+  for (const [direction, toSleeper] of [["Back", -2], ["Forward", 2]]) {
     for (const [name, deed] of Object.entries(deeds)) {
       test(`${direction} shows a ${kind} puzzle as a reload does, after ${name} on another visit`, async () => {
+        // Visiting the same address twice running would make only one entry.
         const tab = await browser.open({ query, prepare: noteReturns })
         await tab.visit("?puzzle=2")
         await tab.visit(query)
-        if (direction === "Back") await tab.go(steps)
+
+        // The sleeper is the first entry for Back, and the last for Forward. It's left with a move.
+        if (direction === "Back") await tab.go(toSleeper)
         await tab.press("w")
-        await tab.go(-steps)
+
+        // The other entry may have been asleep too, so it's reloaded, and doesn't rely on waking.
+        await tab.go(-toSleeper)
         await tab.reload()
         await deed(tab)
+
+        // What a reload shows is the right answer.
         await tab.reload()
         const left = await shownWithList(tab)
 
-        await tab.go(steps)
+        await tab.go(toSleeper)
         assert.ok(await tab.run(() => window.wasKeptAlive), "the browser loaded the page afresh")
         assert.deepEqual(await shownWithList(tab), left)
+
+        // Only a win shows whether the woken page knows of a hint.
         await win(tab)
         const verdict = await tab.run(() => document.querySelector(".prompt p").textContent)
         assert.match(verdict, name === "a hint" ? /with help/ : /the fewest possible/)
