@@ -1,7 +1,10 @@
 import test_tabs { css, open_tab, wait }
-import ./helpers { dots, low_notes, notes_of, open_editor, solve_first_puzzle }
+import ./helpers {
+  dots, heading, hide_as, low_notes, moves_line, note_at, notes_of, open_editor, prompt,
+  rings_shown, solve_first_puzzle, tune_to_find,
+}
 import ./listening { SilentSpeaker }
-import ./samples { lamb_recipe, link_to }
+import ./samples { lamb, lamb_recipe, link_to }
 
 with test_tabs, Speaker = SilentSpeaker {}
 
@@ -85,4 +88,35 @@ test "the playhead points at the pulse that's sounding, and the cursor follows t
   tab.click("Hear the tune")
   wait(200ms + 380ms * 23)
   expect tab.attribute(css(".cursor"), "x") == "376" and tab.count(css(".playhead")) == 0
+}
+
+test "the README's first puzzle is won as it says" {
+  tab = open_tab("/")
+  tab.click("Hear the tune")
+  wait(7s)
+  expect tab.is_visible("Pause the rings") and tab.is_visible("4 of 7 notes in place")
+  for _ in 0..4 { tab.press("a") }
+  expect prompt(tab) == "There it is. Found in 1 move, the fewest possible."
+  tab.click("Next puzzle")
+  expect heading(tab) == "No. 2 Skipping Stones"
+}
+
+test "the README's own puzzle is made and sent as it says" {
+  set_time_limit(2m)
+  tab = open_tab("/")
+  open_editor(tab)
+  for (pulse, bar) in [(1, 5), (4, 4), (7, 3), (10, 4), (13, 5), (16, 5), (19, 5)] {
+    tab.click(note_at(pulse - 1, bar))
+  }
+
+  hide_as(tab, "Lamb", 2)
+  tab.click("Copy link")
+  expect (tab.copied() else "").ends_with(tab.address())
+  friend = open_tab(tab.address(), browser: "private")
+  for opener in [tab, friend] {
+    expect heading(opener) == "Lamb" and tune_to_find(opener) == lamb
+    expect moves_line(opener) == "0 moves · par 2"
+  }
+
+  expect rings_shown(friend) == rings_shown(tab)
 }

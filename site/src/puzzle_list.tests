@@ -1,4 +1,6 @@
 import test_tabs { css, open_tab, wait }
+import ./composer
+import ./geometry
 import ./helpers {
   composed_tiles, follow_hint, heading, make_move, moves_line, open_with_saved, peek_at_handmade,
   win_handmade, wins_of,
@@ -6,8 +8,6 @@ import ./helpers {
 import ./listening { SilentSpeaker }
 import ./samples { lamb_recipe, link_to }
 import ./speaker { Speaker }
-import ./geometry
-import ./composer
 
 with test_tabs, Speaker = SilentSpeaker {}
 
